@@ -1,0 +1,16 @@
+// Who may do what. All staff may read the whole book.
+import error
+import server/saved_state { Tx }
+
+// `rank` is the role that server/members stores. A higher one includes those below it.
+pub table Role | rank: Int {
+  butcher      | 0
+  manager      | 1
+  owner        | 2
+}
+
+// A manager's routes take a `Staff` caller, which turns a butcher away before the body is read.
+// They call this in their change too, since that's where the proofs of `State.rules` can see it.
+pub fn check_manager(tx: Tx) {
+  if tx.role < Role.manager.rank { fail error.forbidden("only a manager can do this") }
+}

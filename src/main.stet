@@ -1,0 +1,63 @@
+// A butcher shop's book of how each carcass became cuts, and what each cut cost.
+//
+// What must never happen, and what stops it:
+// - Someone who isn't a manager changes a price. `State.rules` refuses that.
+
+import cores
+import settings
+import system
+import server/auth
+import server/config
+import server/http
+import server/members
+import server/saved_state
+import ./access { Role }
+import ./prices
+import ./staff
+import ./state { database }
+
+fn add_routes(edit router: http.Router<Text>) {
+  staff.add_routes(edit router)
+  prices.add_routes(edit router)
+  router.health("/healthz", () => true)
+}
+
+fn sign_in(request: http.SignInRequest) -> auth.SignIn<Text> {
+  members.identify_caller(request, database.members())
+}
+
+// Nobody can join by themselves, so a book with no owner could never be used.
+fn add_owner() {
+  members.add_admin_from_env("OWNER_NAME", "OWNER_PASSWORD", database, role: Role.owner.rank)
+  if database.members().list(limit: 1).items.is_empty() {
+    fail settings.invalid("OWNER_NAME", "is needed on the first start, with OWNER_PASSWORD")
+  }
+}
+
+pub fn main() {
+  system.private_file_modes()  // so that this machine's other users can't read what it saves
+  host = settings.host("HOST") else "127.0.0.1"
+  port = settings.port("PORT") else 8080
+  http_config = http.Config {
+    max_body: 65_536,
+    staff_role: Role.manager.rank,
+    logged_params: ["id", "product"],
+  }
+
+  // Check the settings first, since opening the data may upgrade it, and that can't be undone.
+  http_config.validate(host)
+  with saved_state.Store = database.open() {
+    add_owner()
+    cores.each(config.core_count(port), _ => {
+      http.serve(
+        host,
+        port,
+        http_config,
+        sign_in,
+        http.coded_errors,
+        add_routes,
+        store: database.upkeep(),
+      )
+    })
+  }
+}
