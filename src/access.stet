@@ -1,5 +1,7 @@
 // Who may do what. All staff may read the whole book.
 import error
+import server/http
+import server/members
 import server/saved_state { Tx }
 
 // `rank` is the role that server/members stores. A higher one includes those below it.
@@ -13,4 +15,13 @@ pub table Role | rank: Int {
 // They call this in their change too, since that's where the proofs of `State.rules` can see it.
 pub fn check_manager(tx: Tx) {
   if tx.role < Role.manager.rank { fail error.forbidden("only a manager can do this") }
+}
+
+// A manager who could add accounts could approve their own breakdown from a second one.
+pub fn check_owner(caller: http.Staff<Text>) {
+  if caller.role < Role.owner.rank { fail error.forbidden("only the owner can manage staff") }
+}
+
+pub fn role_of(member: members.Member) -> Role {
+  Role.all.first_where(role => role.rank == member.role) else panic("only a Role's rank is stored")
 }

@@ -1,0 +1,70 @@
+import server/scenarios { anonymous }
+import ./shop { hire, set_price, signed_in, try_hire, try_log_in, with_server }
+
+with scenarios
+
+test "only the owner adds or changes staff" {
+  with_server(() => {
+    olga = signed_in("olga")
+    ((mia, _), (bo, bo_id)) = (hire(olga, "mia", "manager"), hire(olga, "bo", "butcher"))
+    for other in [mia, bo] {
+      expect try_hire(other, "double", "butcher").status() == 403
+      expect other.patch("/staff/{bo_id}", `{"role":"manager"}`).status() == 403
+      expect other.put("/staff/{bo_id}/password", `{"password":"taken over"}`).status() == 403
+    }
+
+    expect try_hire(anonymous(), "stranger", "butcher").status() == 401
+    expect try_hire(olga, "second", "owner").status() == 400
+    expect try_hire(olga, "Mia", "butcher").status() == 409
+
+    staff = bo.get("/staff")
+    expect staff.int_at("staff.size") == 3
+    expect [0, 1, 2].map(i => staff.text_at("staff.{i}.role")) == ["owner", "manager", "butcher"]
+  })
+}
+
+test "a new role applies at once, and someone who's disabled is shut out" {
+  with_server(() => {
+    olga = signed_in("olga")
+    (bo, id) = hire(olga, "bo", "butcher")
+    expect set_price(bo, "chuck", "cut", "10").status() == 403
+    expect olga.patch("/staff/{id}", `{"role":"manager"}`).text_at("role") == "manager"
+    expect set_price(bo, "chuck", "cut", "10").status() == 200
+    expect olga.patch("/staff/{id}", `{"role":"butcher"}`).status() == 200
+    expect set_price(bo, "chuck", "cut", "10").status() == 403
+
+    expect olga.patch("/staff/{id}", `{"disabled":true}`).status() == 200
+    expect bo.get("/staff").status() == 401
+    expect try_log_in("bo", "bo password").status() == 403
+    expect olga.patch("/staff/{id}", `{"disabled":false}`).status() == 200
+    expect signed_in("bo").get("/staff").status() == 200
+    expect olga.patch("/staff/nobody", `{"disabled":true}`).status() == 404
+  })
+}
+
+test "the owner can't lock themselves out" {
+  with_server(() => {
+    olga = signed_in("olga")
+    id = olga.get("/staff").text_at("staff.0.id")
+    expect olga.patch("/staff/{id}", `{"disabled":true}`).status() == 403
+    expect olga.patch("/staff/{id}", `{"role":"butcher"}`).status() == 403
+  })
+}
+
+test "a token ends with a new password, a reset or a logout" {
+  with_server(() => {
+    olga = signed_in("olga")
+    (bo, id) = hire(olga, "bo", "butcher")
+    wanted = `{"password":"bo password","new_password":"known only to me"}`
+    renewed = bo.with_login(bo.put("/me/password", wanted))
+    expect bo.get("/staff").status() == 401 and renewed.get("/staff").status() == 200
+    expect try_log_in("bo", "bo password").status() == 401
+
+    expect olga.put("/staff/{id}/password", `{"password":"bo password"}`).status() == 204
+    expect renewed.get("/staff").status() == 401
+
+    again = signed_in("bo")
+    expect again.post("/logout", "").status() == 204
+    expect again.get("/staff").status() == 401
+  })
+}
