@@ -1,20 +1,36 @@
 // The routes for the price list.
 import error
 import json { Json }
-import server/http { Request, Response, Staff }
+import server/http { Request, Response, SignedIn, Staff }
 import server/verbs { Verbs }
 import ./access
 import ./amounts { PricePerKg }
+import ./paging { PageSize }
 import ./product { Kind, Price, ProductCode }
 import ./state { database }
 
-pub fn add_routes(edit router: http.Router<Text>) { router.write("PUT /prices/:product", set) }
+pub fn add_routes(edit router: http.Router<Text>) {
+  router.read("GET /prices", list)
+  router.write("PUT /prices/:product", set)
+  router.write("DELETE /prices/:product", remove)
+}
 
 data NewPrice is Json { kind: Kind, price_per_kg: PricePerKg }
 data PriceView is Json { product: Text, kind: Kind, price_per_kg: PricePerKg }
 
 fn view(product: Str, price: Price) -> PriceView {
   PriceView { product, kind: price.kind, price_per_kg: price.per_kg }
+}
+
+data Wanted is http.Query { from: Text = "", limit: PageSize = paging.usual_size }
+data PriceList { prices: List<PriceView>, next: Text? }
+PriceList is Json { writes_null = true }
+
+fn list(_: SignedIn<Text>, request: Request, wanted: Wanted) -> PriceList {
+  database.read(request, state => {
+    page = state.prices.all().page(wanted.from, wanted.limit, (code, price) => view(code, price))
+    PriceList { prices: page.items, next: page.next }
+  })
 }
 
 fn set(caller: Staff<Text>, request: Request, product: Str, new: NewPrice) -> Response {
@@ -29,5 +45,14 @@ fn set(caller: Staff<Text>, request: Request, product: Str, new: NewPrice) -> Re
     price = Price { kind: new.kind, per_kg: new.price_per_kg }
     state.prices.put(code, price)
     http.json_of(200, view(code, price))
+  })
+}
+
+fn remove(caller: Staff<Text>, request: Request, product: Str) -> Response {
+  database.write(request, caller, (state, tx) => {
+    access.check_manager(tx)
+    if not state.prices.has(product) { fail error.not_found() }
+    state.prices.remove(product)
+    http.empty(204)
   })
 }

@@ -1,5 +1,5 @@
 import server/scenarios { anonymous }
-import ./shop { set_price, signed_in, with_server }
+import ./shop { hire, set_price, signed_in, with_server }
 
 with scenarios
 
@@ -20,5 +20,24 @@ test "a bad price is refused, and never rounded" {
 
     expect set_price(olga, "bone", "waste", "1").text_at("field") == "kind"
     expect set_price(olga, "Ribeye", "cut", "1").text_at("field") == "product"
+  })
+}
+
+test "staff read the price list in pages, and only a manager removes from it" {
+  with_server(() => {
+    olga = signed_in("olga")
+    (bo, _) = hire(olga, "bo", "butcher")
+    for product in ["ribeye", "chuck", "shin"] { _ = set_price(olga, product, "cut", "10") }
+    _ = set_price(olga, "chuck", "trim", "4")
+
+    first = bo.get("/prices?limit=2")
+    expect first.json_at("prices.0") == `{"product":"chuck","kind":"trim","price_per_kg":4.00}`
+    expect bo.get("/prices?from={first.text_at("next")}").body
+      == `{"prices":[{"product":"shin","kind":"cut","price_per_kg":10.00}],"next":null}`
+
+    expect bo.delete("/prices/shin").status() == 403
+    expect olga.delete("/prices/shin").status() == 204
+    expect olga.delete("/prices/shin").status() == 404
+    expect bo.get("/prices").int_at("prices.size") == 2
   })
 }
