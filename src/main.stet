@@ -1,7 +1,8 @@
 // A butcher shop's book of how each carcass became cuts, and what each cut cost.
 //
 // What must never happen, and what stops it:
-// - Someone who isn't a manager changes a price. `State.rules` refuses that.
+// - Someone who isn't a manager changes a price or a carcass. `State.rules` refuses that.
+// - An entry is edited or erased. `State.rules` refuses that.
 
 import cores
 import settings
@@ -12,6 +13,7 @@ import server/http
 import server/members
 import server/saved_state
 import ./access { Role }
+import ./carcasses
 import ./prices
 import ./staff
 import ./state { database }
@@ -19,6 +21,7 @@ import ./state { database }
 fn add_routes(edit router: http.Router<Text>) {
   staff.add_routes(edit router)
   prices.add_routes(edit router)
+  carcasses.add_routes(edit router)
   router.health("/healthz", () => true)
 }
 

@@ -29,3 +29,34 @@ pub fn hire(owner: TestClient, name: Str, role: Str) -> (TestClient, Text) {
   id = try_hire(owner, name, role).text_at("id")
   (signed_in(name), id)
 }
+
+// 100 kg for 500.00, of which 30% may be waste.
+pub const side_of_beef = `{"label":"Beef side","kg":100,"cost":500,"max_waste_percent":30}`
+
+// Olga is the owner, Mia and Max are managers, and Bo and Bea are butchers.
+pub data Shop {
+  olga: TestClient,
+  mia: TestClient,
+  max: TestClient,
+  bo: TestClient,
+  bea: TestClient,
+}
+
+pub fn with_shop(scene: fn(Shop)) {
+  with_server(() => {
+    olga = signed_in("olga")
+    expect set_price(olga, "ribeye", "cut", "30").status() == 200
+    expect set_price(olga, "chuck", "cut", "10").status() == 200
+    expect set_price(olga, "beef-trim", "trim", "5").status() == 200
+    scene(Shop {
+      olga,
+      mia: hire(olga, "mia", "manager").0,
+      max: hire(olga, "max", "manager").0,
+      bo: hire(olga, "bo", "butcher").0,
+      bea: hire(olga, "bea", "butcher").0,
+    })
+  })
+}
+
+// Returns the id of a new `side_of_beef`.
+pub fn Shop.buy(self) -> Text { @mia.post("/carcasses", side_of_beef).text_at("id") }

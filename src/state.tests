@@ -17,3 +17,35 @@ test "only a manager changes prices" {
   expect broken_rule(State {}, "mia", :manager, set_price) is none
   expect broken_rule(State {}, "bo", :butcher, set_price) == "only a manager changes prices"
 }
+
+fn by(who: Str) -> Stamp { Stamp { by: who, at: noon } }
+
+fn beef() -> Carcass {
+  Carcass { label: "Beef", kg: 100, cost: 500, max_waste_percent: 30, entered: by("mia") }
+}
+
+// A price for chuck, and the carcass "c".
+fn stocked() -> State {
+  var state = State {}
+  set_price(edit state)
+  state.carcasses.insert("c", beef())
+  state
+}
+
+test "only a manager enters a carcass, in their own name" {
+  expect broken_rule(State {}, "mia", :manager, state => state.carcasses.put("c", beef())) is none
+  expect broken_rule(State {}, "mia", :butcher, state => state.carcasses.put("c", beef()))
+    == "only a manager changes carcasses"
+  expect broken_rule(State {}, "max", :manager, state => state.carcasses.put("c", beef()))
+    == "a carcass stays as it was entered"
+}
+
+test "a carcass stays as it was entered" {
+  expect broken_rule(stocked(), "mia", :manager, state => {
+    match each(0..3) {
+      0 => state.carcasses.remove("c")
+      1 => state.carcasses.put("c", Carcass { ..beef(), cost: 400 })
+      else => state.carcasses.put("c", Carcass { ..beef(), max_waste_percent: 90 })
+    }
+  }) == "a carcass stays as it was entered"
+}

@@ -1,0 +1,62 @@
+// The routes for carcasses.
+import error
+import json { Json }
+import server/http { Created, Reply, Request, Response, SignedIn, Staff }
+import server/verbs { Verbs }
+import ./access
+import ./amounts { Cost, WasteLimit, Weight }
+import ./carcass { Carcass, Label }
+import ./paging { PageSize }
+import ./stamp { Stamp }
+import ./state { database }
+
+pub fn add_routes(edit router: http.Router<Text>) {
+  router.write("POST /carcasses", enter)
+  router.read("GET /carcasses", list)
+  router.read("GET /carcasses/:id", show)
+}
+
+data CarcassView {
+  id: Text,
+  label: Text,
+  kg: Weight,
+  cost: Cost,
+  max_waste_percent: WasteLimit,
+  entered: Stamp,
+}
+
+CarcassView is Json { writes_null = true }
+
+fn view(id: Str, carcass: Carcass) -> CarcassView {
+  Carcass { label, kg, cost, max_waste_percent, entered } = carcass
+  CarcassView { id, label, kg, cost, max_waste_percent, entered }
+}
+
+data NewCarcass is Json { label: Label, kg: Weight, cost: Cost, max_waste_percent: WasteLimit }
+
+fn enter(caller: Staff<Text>, request: Request, new: NewCarcass) -> Response {
+  database.write(request, caller, (state, tx) => {
+    access.check_manager(tx)
+    NewCarcass { label, kg, cost, max_waste_percent } = new
+    carcass = Carcass { label, kg, cost, max_waste_percent, entered: stamp.of(tx) }
+    id = tx.new_id()
+    state.carcasses.insert(id, carcass)
+    Created(view(id, carcass)).respond()
+  })
+}
+
+data Wanted is http.Query { from: Text = "", limit: PageSize = paging.usual_size }
+data CarcassList { carcasses: List<CarcassView>, next: Text? }
+CarcassList is Json { writes_null = true }
+
+fn list(_: SignedIn<Text>, request: Request, wanted: Wanted) -> CarcassList {
+  database.read(request, state => {
+    newest_first = state.carcasses.all().reversed()
+    page = newest_first.page(wanted.from, wanted.limit, (id, carcass) => view(id, carcass))
+    CarcassList { carcasses: page.items, next: page.next }
+  })
+}
+
+fn show(_: SignedIn<Text>, request: Request, id: Str) -> CarcassView {
+  database.read(request, state => view(id, error.found(state.carcasses.get(id))))
+}

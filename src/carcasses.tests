@@ -1,0 +1,48 @@
+import server/scenarios { anonymous }
+import ./shop { side_of_beef, with_shop }
+
+with scenarios
+
+test "a manager enters a carcass, and all staff see it" {
+  with_shop(shop => {
+    expect shop.bo.post("/carcasses", side_of_beef).status() == 403
+    entered = shop.mia.post("/carcasses", side_of_beef)
+    expect entered.status() == 201
+    expect entered.contains(`"kg":100.000,"cost":500.00,"max_waste_percent":30.00`)
+    expect entered.text_at("entered.by") == shop.bo.get("/staff").text_at("staff.1.id")
+
+    path = "/carcasses/{entered.text_at("id")}"
+    expect shop.bo.get(path).body == entered.body
+    expect anonymous().get(path).status() == 401
+    expect shop.bo.get("/carcasses/missing").status() == 404
+  })
+}
+
+test "carcasses are listed in pages, newest first" {
+  with_shop(shop => {
+    ids = List.filled_by(3, _ => shop.buy())
+    first = shop.bo.get("/carcasses?limit=2")
+    expect first.text_at("carcasses.0.id") == ids[2] and first.text_at("carcasses.1.id") == ids[1]
+    expect shop.bo.get("/carcasses?from={first.text_at("next")}").text_at("carcasses.0.id")
+      == ids[0]
+  })
+}
+
+test "a carcass with a bad field is refused" {
+  with_shop(shop => {
+    mistakes = [
+      ("label", "Beef side", " "),
+      ("kg", "100", "0"),
+      ("kg", "100", "100.0001"),
+      ("kg", "100", "10000.001"),
+      ("cost", "500", "-0.01"),
+      ("cost", "500", "500.005"),
+      ("max_waste_percent", "30", "100.01"),
+    ]
+
+    for (field, good, bad) in mistakes {
+      reply = shop.mia.post("/carcasses", side_of_beef.replace(good, bad))
+      expect reply.status() == 400 and reply.text_at("field") == field
+    }
+  })
+}
