@@ -1,8 +1,11 @@
 // A butcher shop's book of how each carcass became cuts, and what each cut cost.
 //
 // What must never happen, and what stops it:
+// - Weights or cents don't add up. `Costing`'s claims rule that out, and `State.rules` ties each
+//   Costing to its carcass and to the price list.
+// - A carcass's cost is counted twice. `State.rules` refuses that.
 // - Someone who isn't a manager changes a price or a carcass. `State.rules` refuses that.
-// - An entry is edited or erased. `State.rules` refuses that.
+// - An entry is edited or erased, as by a later price. `State.rules` refuses that.
 
 import cores
 import settings
@@ -13,6 +16,7 @@ import server/http
 import server/members
 import server/saved_state
 import ./access { Role }
+import ./breakdowns
 import ./carcasses
 import ./prices
 import ./staff
@@ -22,6 +26,7 @@ fn add_routes(edit router: http.Router<Text>) {
   staff.add_routes(edit router)
   prices.add_routes(edit router)
   carcasses.add_routes(edit router)
+  breakdowns.add_routes(edit router)
   router.health("/healthz", () => true)
 }
 

@@ -60,3 +60,17 @@ pub fn with_shop(scene: fn(Shop)) {
 
 // Returns the id of a new `side_of_beef`.
 pub fn Shop.buy(self) -> Text { @mia.post("/carcasses", side_of_beef).text_at("id") }
+
+fn weights(chuck_kg: Str, waste_kg: Str) -> Text {
+  pieces =
+    `[{"product":"ribeye","kg":10},{"product":"chuck","kg":CHUCK},{"product":"beef-trim","kg":20}]`
+  "\{\"pieces\":{pieces.replace("CHUCK", chuck_kg)},\"waste_kg\":{waste_kg}}"
+}
+
+// Two ways to cut a `side_of_beef`: with all the waste that's accepted, and with a gram more.
+pub const at_limit = weights("40", "30")
+pub const over_limit = weights("39.999", "30.001")
+
+pub fn cut_up(butcher: TestClient, carcass_id: Str, body: Str) -> Reply {
+  butcher.post("/carcasses/{carcass_id}/breakdowns", body)
+}

@@ -2,16 +2,28 @@
 import server/saved_state { Tx }
 import server/store
 import ./access { Role }
+import ./breakdown { Breakdown }
 import ./carcass { Carcass }
 import ./product { Price }
 import ./stamp { Stamp }
 
+pub data BreakdownIndexes { carcass: store.Index<Text> }
+
+pub BreakdownIndexes is store.Indexes<Text, Breakdown> {
+  fn add_keys(edit self, _id: Text, entry: Breakdown) { @carcass.add(entry.carcass_id) }
+}
+
 pub type State {
   pub prices: store.Table<Text, Price> = store.Table(),       // by product code
   pub carcasses: store.Table<Text, Carcass> = store.Table(),  // by id
+  pub breakdowns: store.Table<Text, Breakdown, store.InMemory, BreakdownIndexes> = store.Table(),
 }
 
 pub State is store.Tables
+
+pub fn State.is_cut(self, carcass_id: Str) -> Bool {
+  @breakdowns.count_by(it => it.carcass, carcass_id) > 0
+}
 
 pub const database = saved_state.Database<State>.new()
 
@@ -20,7 +32,8 @@ pub State is saved_state.Stored {
 
   // These are proved for every route, and also tested before each change is saved.
   fn rules(before: State, after: State, edit tx: Tx) {
-    State { prices, carcasses } = after  // A new table won't compile until it's listed here.
+    // A new table won't compile until it's listed here.
+    State { prices, carcasses, breakdowns } = after
     is_manager = tx.role >= Role.manager.rank
 
     managers_set_prices = prices.all_changes(before.prices, (_, _, _) => is_manager)
@@ -40,7 +53,39 @@ pub State is saved_state.Stored {
 
     kept_carcasses = tx.keeps_rule("a carcass stays as it was entered", carcasses_stay)
     proved require kept_carcasses
+
+    starts_right = breakdowns.all_changes(before.breakdowns, (_, was, now) => {
+      match (was, now) {
+        (none, some(new)) => is_signed(new.submitted, tx) and after.agrees_with(new)
+        _ => true
+      }
+    })
+
+    kept_start = tx.keeps_rule("a new breakdown matches its carcass and the prices", starts_right)
+    proved require kept_start
+
+    breakdowns_stay = breakdowns.all_old_rows(before.breakdowns, _ => false)
+    kept_breakdowns = tx.keeps_rule("a breakdown stays as it was submitted", breakdowns_stay)
+    proved require kept_breakdowns
+
+    counted_once = breakdowns.all_changes(before.breakdowns, (_, _, now) => {
+      entry = now else return true
+      breakdowns.count_by(it => it.carcass, entry.carcass_id) <= 1
+    })
+
+    kept_once = tx.keeps_rule("a carcass's cost is counted once", counted_once)
+    proved require kept_once
   }
 }
 
 fn is_signed(stamp: Stamp, tx: Tx) -> Bool { stamp.by == tx.user_id and stamp.at == tx.now }
+
+fn State.agrees_with(self, entry: Breakdown) -> Bool {
+  carcass = @carcasses.get(entry.carcass_id) else return false
+  entry.costing.carcass_kg == carcass.kg
+    and entry.costing.cost == carcass.cost
+    and entry.max_waste_percent == carcass.max_waste_percent
+    and entry.costing.pieces.all(piece => {
+      @prices.get(piece.product) == Price { kind: piece.kind, per_kg: piece.price_per_kg }
+    })
+}

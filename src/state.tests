@@ -1,5 +1,7 @@
 // These tests break each rule in `State.rules` on purpose. The routes never do, so nothing else
 // would notice if a rule were weakened or removed.
+import ./amounts { Cost, PricePerKg, Weight }
+import ./costing { Piece }
 
 const noon = Moment.from_seconds(1_800_014_400)
 
@@ -48,4 +50,56 @@ test "a carcass stays as it was entered" {
       else => state.carcasses.put("c", Carcass { ..beef(), max_waste_percent: 90 })
     }
   }) == "a carcass stays as it was entered"
+}
+
+// Bo's breakdown of "c", whose waste is over the limit.
+fn wasteful(kg: Weight = 100, cost: Cost = 500, price_per_kg: PricePerKg = 10) -> Breakdown {
+  pieces = [Piece { product: "chuck", kind: :cut, kg: 60, price_per_kg }]
+  figures = costing.divide(kg, cost, pieces, kg - 60) catch _ { panic("the weights add up") }
+  Breakdown { carcass_id: "c", costing: figures, max_waste_percent: 30, submitted: by("bo") }
+}
+
+// `stocked`, with this as the breakdown "b".
+fn holding(entry: Breakdown) -> State {
+  var state = stocked()
+  state.breakdowns.insert("b", entry)
+  state
+}
+
+test "a new breakdown matches its carcass and the prices" {
+  expect broken_rule(stocked(), "bo", :butcher, state => state.breakdowns.put("b", wasteful()))
+    is none
+  bad = [
+    wasteful(kg: 99),
+    wasteful(cost: 499.99),
+    wasteful(price_per_kg: 11),
+    Breakdown { ..wasteful(), carcass_id: "missing" },
+    Breakdown { ..wasteful(), max_waste_percent: 40 },
+    Breakdown { ..wasteful(), submitted: by("bea") },
+  ]
+
+  for entry in bad {
+    expect broken_rule(stocked(), "bo", :butcher, state => state.breakdowns.put("b", entry))
+      == "a new breakdown matches its carcass and the prices"
+  }
+}
+
+test "a breakdown stays as it was submitted" {
+  expect broken_rule(holding(wasteful()), "mia", :manager, state => {
+    match each(0..4) {
+      0 => state.breakdowns.remove("b")
+      1 => state.breakdowns.put("b", wasteful(price_per_kg: 11))
+      2 => state.breakdowns.put("b", Breakdown { ..wasteful(), max_waste_percent: 40 })
+      else => state.breakdowns.put("b", Breakdown { ..wasteful(), submitted: by("mia") })
+    }
+  }) == "a breakdown stays as it was submitted"
+}
+
+test "a carcass's cost is counted once" {
+  expect broken_rule(
+    holding(wasteful()),
+    "bo",
+    :butcher,
+    state => state.breakdowns.put("b2", wasteful()),
+  ) == "a carcass's cost is counted once"
 }

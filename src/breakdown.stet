@@ -1,0 +1,36 @@
+// A butcher's record of how one carcass was cut, and whether it's closed.
+import ./amounts { Kg, Percent, WasteLimit, Weight }
+import ./costing { Costing }
+import ./stamp { Stamp }
+
+// It has its own copy of the prices and the limit, so nothing outside it can change what it says.
+pub data Breakdown {
+  carcass_id: Text,
+  costing: Costing,
+  max_waste_percent: WasteLimit,
+  submitted: Stamp,
+}
+
+pub type Status = open | closed
+
+// Rounding down loses nothing, since waste is weighed in whole grams.
+pub fn max_waste_kg(carcass_kg: Weight, limit: WasteLimit) -> Kg {
+  Kg.units(carcass_kg.units * limit.units / 10_000)
+}
+
+// Whether waste / carcass > limit / 100%, with nothing rounded.
+spec fn Breakdown.has_too_much_waste(self) -> Bool {
+  @costing.waste_kg.units * Percent(100).units
+    > @max_waste_percent.units * @costing.carcass_kg.units
+}
+
+// This is worked out and not stored, so no route can close a breakdown by setting a field.
+pub fn Breakdown.status(self) -> Status {
+  claim (result is :open) == @has_too_much_waste()
+
+  if @costing.waste_kg > max_waste_kg(@costing.carcass_kg, @max_waste_percent) {
+    :open
+  } else {
+    :closed
+  }
+}

@@ -1,0 +1,82 @@
+// A breakdown as clients see it. Percentages, sale values and costs per kg are rounded here, for
+// people to read, and nothing is decided by them.
+import json { Json }
+import ./amounts { Kg, Money, Percent, Weight }
+import ./breakdown { Breakdown, Status }
+import ./costing { Piece }
+import ./product { Kind }
+import ./stamp { Stamp }
+
+pub data PieceView {
+  product: Text,
+  kind: Kind,
+  kg: Kg,
+  price_per_kg: Money,
+  sale_value: Money,
+  cost: Money,
+  cost_per_kg: Money,
+}
+
+pub data BreakdownView {
+  id: Text,
+  carcass_id: Text,
+  status: Status,
+  carcass_kg: Kg,
+  cuts_kg: Kg,
+  trim_kg: Kg,
+  waste_kg: Kg,
+  max_waste_kg: Kg,
+  yield_percent: Percent,
+  waste_percent: Percent,
+  cost: Money,
+  pieces: List<PieceView>,
+  submitted: Stamp,
+}
+
+pub BreakdownView is Json { writes_null = true }
+
+fn piece_view(piece: Piece, cost: Money) -> PieceView {
+  Piece { product, kind, kg, price_per_kg } = piece
+  sale_value =
+    Money(price_per_kg).mul(Kg(kg), :half_up) else panic("weights and prices are limited")
+  cost_per_kg = cost.mul_div(Kg(1).units, kg.units, :half_up) else panic("costs are limited")
+  PieceView { product, kind, kg, price_per_kg, sale_value, cost, cost_per_kg }
+}
+
+fn kg_of(pieces: [Piece], kind: Kind) -> Kg {
+  pieces.sum(piece => if piece.kind == kind { Kg(piece.kg) } else { Kg(0) })
+}
+
+fn percent_of(part: Kg, whole: Weight) -> Percent {
+  Percent(100).mul_div(part.units, whole.units, :half_up) else panic("a part is at most 100%")
+}
+
+pub fn of(id: Str, entry: Breakdown) -> BreakdownView {
+  // What's sent is what was proved of the Costing.
+  claim result.cost == entry.costing.cost and result.pieces.size == entry.costing.pieces.size
+  claim every i in 0..result.pieces.size {
+    result.pieces[i].cost == entry.costing.shares[i]
+      and result.pieces[i].kg == entry.costing.pieces[i].kg
+  }
+
+  figures = entry.costing
+  yield_percent = percent_of(figures.carcass_kg - figures.waste_kg, figures.carcass_kg)
+  BreakdownView {
+    id,
+    carcass_id: entry.carcass_id,
+    status: entry.status(),
+    carcass_kg: figures.carcass_kg,
+    cuts_kg: kg_of(figures.pieces, :cut),
+    trim_kg: kg_of(figures.pieces, :trim),
+    waste_kg: figures.waste_kg,
+    max_waste_kg: breakdown.max_waste_kg(figures.carcass_kg, entry.max_waste_percent),
+    yield_percent,
+    waste_percent: Percent(100) - yield_percent,
+    cost: figures.cost,
+    pieces: List.filled_by(
+      figures.pieces.size,
+      i => piece_view(figures.pieces[i], figures.shares[i]),
+    ),
+    submitted: entry.submitted,
+  }
+}

@@ -1,0 +1,84 @@
+// The routes for breakdowns.
+import error
+import json { Json }
+import server/http { Created, Reply, Request, Response, SignedIn }
+import server/verbs { Verbs }
+import ./amounts { WasteWeight, Weight }
+import ./breakdown { Breakdown }
+import ./breakdown_view { BreakdownView }
+import ./carcass { Carcass }
+import ./costing { Costing, Piece }
+import ./product { ProductCode }
+import ./stamp
+import ./state { database, State }
+
+pub fn add_routes(edit router: http.Router<Text>) {
+  // This has room for the most pieces, with the longest codes.
+  router.with(http.Options { max_body: 256 << 10 }, group => {
+    group.write("POST /carcasses/:id/breakdowns", submit)
+  })
+
+  router.read("GET /breakdowns/:id", show)
+}
+
+data Weighed { product: ProductCode, kg: Weight }
+type WeighedPieces = List<Weighed> where it.size <= 1_000, "can have at most 1,000 pieces"
+data NewBreakdown is Json { pieces: WeighedPieces, waste_kg: WasteWeight }
+
+fn at_current_prices(state: State, weighed: [Weighed]) -> List<Piece> {
+  var pieces = List<Piece>()
+  for at, line in weighed {
+    price = state.prices.get(line.product) else {
+      unknown = error.new(422, "a manager has to set this product's price first", code: "no_price")
+      fail error.with_field(unknown, "pieces[{at}].product")
+    }
+
+    pieces.push(Piece {
+      product: line.product,
+      kind: price.kind,
+      kg: line.kg,
+      price_per_kg: price.per_kg,
+    })
+  }
+
+  pieces
+}
+
+fn work_out_costs(state: State, carcass: Carcass, new: NewBreakdown) -> Costing {
+  pieces = at_current_prices(state, new.pieces)
+  costing.divide(carcass.kg, carcass.cost, pieces, new.waste_kg) catch refusal {
+    fail match refusal {
+      :weights_differ(total) => error.new(
+        422,
+        "the pieces and waste weigh {total} kg, but the carcass weighs {carcass.kg} kg",
+        code: "weights_differ",
+      )
+      :nothing_salable =>
+        error.new(422, "there's no piece to carry the cost", code: "nothing_salable")
+    }
+  }
+}
+
+fn submit(caller: SignedIn<Text>, request: Request, id: Str, new: NewBreakdown) -> Response {
+  database.write(request, caller, (state, tx) => {
+    carcass = error.found(state.carcasses.get(id))
+    if state.is_cut(id) {
+      fail error.conflict("this carcass already has a breakdown", code: "already_cut")
+    }
+
+    entry = Breakdown {
+      carcass_id: id,
+      costing: work_out_costs(state, carcass, new),
+      max_waste_percent: carcass.max_waste_percent,
+      submitted: stamp.of(tx),
+    }
+
+    new_id = tx.new_id()
+    state.breakdowns.insert(new_id, entry)
+    Created(breakdown_view.of(new_id, entry)).respond()
+  })
+}
+
+fn show(_: SignedIn<Text>, request: Request, id: Str) -> BreakdownView {
+  database.read(request, state => breakdown_view.of(id, error.found(state.breakdowns.get(id))))
+}

@@ -1,0 +1,66 @@
+import tasks
+import server/scenarios
+import ./shop { at_limit, cut_up, over_limit, set_price, with_shop }
+
+with scenarios
+
+test "a butcher sees the yield and what each piece cost" {
+  with_shop(shop => {
+    reply = cut_up(shop.bo, shop.buy(), at_limit)
+    expect reply.status() == 201 and reply.text_at("status") == "closed"
+    expect reply.contains(
+      `"cuts_kg":50.000,"trim_kg":20.000,"waste_kg":30.000,"max_waste_kg":30.000`
+    )
+    expect reply.contains(`"yield_percent":70.00,"waste_percent":30.00,"cost":500.00`)
+    expect reply.contains(
+      `"price_per_kg":30.00,"sale_value":300.00,"cost":187.50,"cost_per_kg":18.75`
+    )
+    expect reply.contains(
+      `"price_per_kg":10.00,"sale_value":400.00,"cost":250.00,"cost_per_kg":6.25`
+    )
+    expect reply.contains(`"price_per_kg":5.00,"sale_value":100.00,"cost":62.50,"cost_per_kg":3.13`)
+  })
+}
+
+test "a gram too much waste leaves it open, though the percentage rounds to the limit" {
+  with_shop(shop => {
+    reply = cut_up(shop.bo, shop.buy(), over_limit)
+    expect reply.text_at("status") == "open" and reply.contains(`"waste_percent":30.00`)
+  })
+}
+
+test "a breakdown that can't be costed is refused with the reason, and can be sent again" {
+  with_shop(shop => {
+    id = shop.buy()
+    expect cut_up(shop.bo, id, at_limit.replace("40", "39.999")).text_at("message")
+      == "the pieces and waste weigh 99.999 kg, but the carcass weighs 100.000 kg"
+    expect cut_up(shop.bo, id, at_limit.replace("chuck", "shin")).text_at("field")
+      == "pieces[1].product"
+    expect cut_up(shop.bo, id, `{"pieces":[],"waste_kg":100}`).text_at("error") == "nothing_salable"
+    expect cut_up(shop.bo, id, `{"pieces":[{"product":"chuck","kg":101}],"waste_kg":-1}`).status()
+      == 400
+    expect cut_up(shop.bo, "missing", at_limit).status() == 404
+    expect cut_up(shop.bo, id, at_limit).status() == 201
+  })
+}
+
+test "later prices change only later breakdowns" {
+  with_shop(shop => {
+    earlier = [at_limit, over_limit].map(body => cut_up(shop.bo, shop.buy(), body))
+    expect set_price(shop.mia, "ribeye", "cut", "50").status() == 200
+    expect cut_up(shop.bo, shop.buy(), at_limit).json_at("pieces.1.cost") == "200.00"
+    expect shop.mia.delete("/prices/chuck").status() == 204
+    for reply in earlier {
+      expect shop.bea.get("/breakdowns/{reply.text_at("id")}").body == reply.body
+    }
+  })
+}
+
+test "when two butchers submit for one carcass at once, only one is booked" {
+  with_shop(shop => {
+    (id, butchers) = (shop.buy(), [shop.bo, shop.bea])
+    statuses =
+      simulate(only: [], () => tasks.map_index(2, i => cut_up(butchers[i], id, at_limit).status()))
+    expect statuses.sorted() == [201, 409]
+  })
+}
