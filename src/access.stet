@@ -3,6 +3,7 @@ import error
 import server/http
 import server/members
 import server/saved_state { Tx }
+import ./breakdown { Breakdown }
 
 // `rank` is the role that server/members stores. A higher one includes those below it.
 pub table Role | rank: Int {
@@ -20,6 +21,15 @@ pub fn check_manager(tx: Tx) {
 // A manager who could add accounts could approve their own breakdown from a second one.
 pub fn check_owner(caller: http.Staff<Text>) {
   if caller.role < Role.owner.rank { fail error.forbidden("only the owner can manage staff") }
+}
+
+pub fn check_may_approve(tx: Tx, entry: Breakdown) {
+  claim succeeds == (tx.role >= Role.manager.rank and tx.user_id != entry.submitted.by)
+
+  check_manager(tx)
+  if tx.user_id == entry.submitted.by {
+    fail error.forbidden("another manager has to approve your breakdown", code: "own_breakdown")
+  }
 }
 
 pub fn role_of(member: members.Member) -> Role {

@@ -9,6 +9,7 @@ pub data Breakdown {
   costing: Costing,
   max_waste_percent: WasteLimit,
   submitted: Stamp,
+  approved: Stamp? = none,
 }
 
 pub type Status = open | closed
@@ -26,8 +27,9 @@ spec fn Breakdown.has_too_much_waste(self) -> Bool {
 
 // This is worked out and not stored, so no route can close a breakdown by setting a field.
 pub fn Breakdown.status(self) -> Status {
-  claim (result is :open) == @has_too_much_waste()
+  claim (result is :open) == (@has_too_much_waste() and @approved is none)
 
+  if @approved is not none { return :closed }
   if @costing.waste_kg > max_waste_kg(@costing.carcass_kg, @max_waste_percent) {
     :open
   } else {

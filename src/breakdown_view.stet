@@ -31,6 +31,7 @@ pub data BreakdownView {
   cost: Money,
   pieces: List<PieceView>,
   submitted: Stamp,
+  approved: Stamp?,
 }
 
 pub BreakdownView is Json { writes_null = true }
@@ -52,7 +53,8 @@ fn percent_of(part: Kg, whole: Weight) -> Percent {
 }
 
 pub fn of(id: Str, entry: Breakdown) -> BreakdownView {
-  // What's sent is what was proved of the Costing.
+  // What's sent is what was proved of the Breakdown.
+  claim result.status == entry.status()
   claim result.cost == entry.costing.cost and result.pieces.size == entry.costing.pieces.size
   claim every i in 0..result.pieces.size {
     result.pieces[i].cost == entry.costing.shares[i]
@@ -78,5 +80,6 @@ pub fn of(id: Str, entry: Breakdown) -> BreakdownView {
       i => piece_view(figures.pieces[i], figures.shares[i]),
     ),
     submitted: entry.submitted,
+    approved: entry.approved,
   }
 }

@@ -1,8 +1,9 @@
 // The routes for breakdowns.
 import error
 import json { Json }
-import server/http { Created, Reply, Request, Response, SignedIn }
+import server/http { Created, Reply, Request, Response, SignedIn, Staff }
 import server/verbs { Verbs }
+import ./access
 import ./amounts { WasteWeight, Weight }
 import ./breakdown { Breakdown }
 import ./breakdown_view { BreakdownView }
@@ -19,6 +20,7 @@ pub fn add_routes(edit router: http.Router<Text>) {
   })
 
   router.read("GET /breakdowns/:id", show)
+  router.write("POST /breakdowns/:id/approve", approve)
 }
 
 data Weighed { product: ProductCode, kg: Weight }
@@ -81,4 +83,18 @@ fn submit(caller: SignedIn<Text>, request: Request, id: Str, new: NewBreakdown) 
 
 fn show(_: SignedIn<Text>, request: Request, id: Str) -> BreakdownView {
   database.read(request, state => breakdown_view.of(id, error.found(state.breakdowns.get(id))))
+}
+
+fn approve(caller: Staff<Text>, request: Request, id: Str) -> Response {
+  database.write(request, caller, (state, tx) => {
+    var entry = error.found(state.breakdowns.get(id))
+    access.check_may_approve(tx, entry)
+    if entry.status() is not :open {
+      fail error.conflict("this breakdown is {entry.status()}", code: "not_open")
+    }
+
+    entry.approved = stamp.of(tx)
+    state.breakdowns.put(id, entry)
+    http.json_of(200, breakdown_view.of(id, entry))
+  })
 }

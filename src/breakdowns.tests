@@ -1,6 +1,6 @@
 import tasks
 import server/scenarios
-import ./shop { at_limit, cut_up, over_limit, set_price, with_shop }
+import ./shop { at_limit, cut_up, over_limit, set_price, sign_off, with_shop }
 
 with scenarios
 
@@ -62,5 +62,52 @@ test "when two butchers submit for one carcass at once, only one is booked" {
     statuses =
       simulate(only: [], () => tasks.map_index(2, i => cut_up(butchers[i], id, at_limit).status()))
     expect statuses.sorted() == [201, 409]
+  })
+}
+
+test "a manager's approval closes a breakdown, with the costs that it was submitted with" {
+  with_shop(shop => {
+    submitted = cut_up(shop.bo, shop.buy(), over_limit)
+    id = submitted.text_at("id")
+    expect sign_off(shop.bea, id).status() == 403
+    expect set_price(shop.mia, "ribeye", "cut", "50").status() == 200
+
+    approved = sign_off(shop.mia, id)
+    expect approved.text_at("status") == "closed"
+    expect approved.text_at("approved.by") == shop.bo.get("/staff").text_at("staff.1.id")
+    expect approved.json_at("pieces") == submitted.json_at("pieces")
+    expect shop.bo.get("/breakdowns/{id}").body == approved.body
+  })
+}
+
+test "nobody approves their own, whether they're a manager, the owner or newly promoted" {
+  with_shop(shop => {
+    authors = [shop.mia, shop.olga, shop.bo]
+    submitted = authors.map(author => cut_up(author, shop.buy(), over_limit))
+    bo_id = submitted[2].text_at("submitted.by")
+    expect shop.olga.patch("/staff/{bo_id}", `{"role":"manager"}`).status() == 200
+
+    for i, author in authors {
+      id = submitted[i].text_at("id")
+      expect sign_off(author, id).text_at("error") == "own_breakdown"
+      expect author.get("/breakdowns/{id}").text_at("status") == "open"
+      expect sign_off(shop.max, id).status() == 200
+    }
+  })
+}
+
+test "there's nothing to approve within the limit" {
+  with_shop(shop => {
+    id = cut_up(shop.bo, shop.buy(), at_limit).text_at("id")
+    expect sign_off(shop.mia, id).text_at("message") == "this breakdown is closed"
+    expect sign_off(shop.mia, "missing").status() == 404
+  })
+}
+
+test "when two managers approve at once, only one is recorded" {
+  with_shop(shop => {
+    (id, managers) = (cut_up(shop.bo, shop.buy(), over_limit).text_at("id"), [shop.mia, shop.max])
+    statuses = simulate(only: [], () => tasks.map_index(2, i => sign_off(managers[i], id).status()))
+    expect statuses.sorted() == [200, 409]
   })
 }

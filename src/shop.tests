@@ -74,3 +74,7 @@ pub const over_limit = weights("39.999", "30.001")
 pub fn cut_up(butcher: TestClient, carcass_id: Str, body: Str) -> Reply {
   butcher.post("/carcasses/{carcass_id}/breakdowns", body)
 }
+
+pub fn sign_off(manager: TestClient, id: Str) -> Reply {
+  manager.post("/breakdowns/{id}/approve", "")
+}

@@ -64,9 +64,26 @@ pub State is saved_state.Stored {
     kept_start = tx.keeps_rule("a new breakdown matches its carcass and the prices", starts_right)
     proved require kept_start
 
-    breakdowns_stay = breakdowns.all_old_rows(before.breakdowns, _ => false)
+    breakdowns_stay = breakdowns.all_changes(before.breakdowns, (_, was, now) => {
+      earlier = was else return true
+      now is some(later) and later == Breakdown { ..earlier, approved: later.approved }
+    })
+
     kept_breakdowns = tx.keeps_rule("a breakdown stays as it was submitted", breakdowns_stay)
     proved require kept_breakdowns
+
+    approved_by_another = breakdowns.all_changes(before.breakdowns, (_, was, now) => {
+      if now?.approved == was?.approved { return true }
+      was is some(earlier)
+        and earlier.status() is :open
+        and now?.approved is some(approval)
+        and is_signed(approval, tx)
+        and is_manager
+        and approval.by != earlier.submitted.by
+    })
+
+    kept_approval = tx.keeps_rule("only another manager approves, once", approved_by_another)
+    proved require kept_approval
 
     counted_once = breakdowns.all_changes(before.breakdowns, (_, _, now) => {
       entry = now else return true

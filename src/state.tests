@@ -103,3 +103,23 @@ test "a carcass's cost is counted once" {
     state => state.breakdowns.put("b2", wasteful()),
   ) == "a carcass's cost is counted once"
 }
+
+fn approved_by(who: Str) -> Breakdown { Breakdown { ..wasteful(), approved: by(who) } }
+
+// Returns the rule that stops `who` from saving `entry` as "b".
+fn rule_against(before: State, who: Str, role: Role, entry: Breakdown) -> Text? {
+  broken_rule(before, who, role, state => state.breakdowns.put("b", entry))
+}
+
+test "only another manager approves, once" {
+  (waiting, closed) = (holding(wasteful()), holding(approved_by("mia")))
+  expect rule_against(waiting, "mia", :manager, approved_by("mia")) is none
+
+  rule = "only another manager approves, once"
+  expect rule_against(waiting, "bo", :owner, approved_by("bo")) == rule
+  expect rule_against(waiting, "bo", :manager, approved_by("mia")) == rule
+  expect rule_against(waiting, "bea", :butcher, approved_by("bea")) == rule
+  expect rule_against(stocked(), "bo", :butcher, approved_by("mia")) == rule
+  expect rule_against(closed, "max", :manager, approved_by("max")) == rule
+  expect rule_against(closed, "mia", :manager, wasteful()) == rule
+}
