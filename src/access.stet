@@ -32,6 +32,15 @@ pub fn check_may_approve(tx: Tx, entry: Breakdown) {
   }
 }
 
+// If its author could void an open breakdown, they could send kinder weights in its place, and no
+// second person would ever look at the loss.
+pub fn check_may_void(tx: Tx, entry: Breakdown) {
+  check_manager(tx)
+  if entry.status() is :open and tx.user_id == entry.submitted.by {
+    fail error.forbidden("another manager has to void your open breakdown", code: "own_breakdown")
+  }
+}
+
 pub fn role_of(member: members.Member) -> Role {
   Role.all.first_where(role => role.rank == member.role) else panic("only a Role's rank is stored")
 }

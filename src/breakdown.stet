@@ -1,7 +1,7 @@
 // A butcher's record of how one carcass was cut, and whether it's closed.
 import ./amounts { Kg, Percent, WasteLimit, Weight }
 import ./costing { Costing }
-import ./stamp { Stamp }
+import ./stamp { Stamp, Voiding }
 
 // It has its own copy of the prices and the limit, so nothing outside it can change what it says.
 pub data Breakdown {
@@ -10,9 +10,10 @@ pub data Breakdown {
   max_waste_percent: WasteLimit,
   submitted: Stamp,
   approved: Stamp? = none,
+  voided: Voiding? = none,
 }
 
-pub type Status = open | closed
+pub type Status = open | closed | void
 
 // Rounding down loses nothing, since waste is weighed in whole grams.
 pub fn max_waste_kg(carcass_kg: Weight, limit: WasteLimit) -> Kg {
@@ -27,8 +28,10 @@ spec fn Breakdown.has_too_much_waste(self) -> Bool {
 
 // This is worked out and not stored, so no route can close a breakdown by setting a field.
 pub fn Breakdown.status(self) -> Status {
-  claim (result is :open) == (@has_too_much_waste() and @approved is none)
+  claim (result is :open) == (@has_too_much_waste() and @approved is none and @voided is none)
+  claim (result is :void) == (@voided is not none)
 
+  if @voided is not none { return :void }
   if @approved is not none { return :closed }
   if @costing.waste_kg > max_waste_kg(@costing.carcass_kg, @max_waste_percent) {
     :open

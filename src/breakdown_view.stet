@@ -5,7 +5,7 @@ import ./amounts { Kg, Money, Percent, Weight }
 import ./breakdown { Breakdown, Status }
 import ./costing { Piece }
 import ./product { Kind }
-import ./stamp { Stamp }
+import ./stamp { Stamp, VoidingView }
 
 pub data PieceView {
   product: Text,
@@ -32,6 +32,7 @@ pub data BreakdownView {
   pieces: List<PieceView>,
   submitted: Stamp,
   approved: Stamp?,
+  voided: VoidingView?,
 }
 
 pub BreakdownView is Json { writes_null = true }
@@ -81,5 +82,6 @@ pub fn of(id: Str, entry: Breakdown) -> BreakdownView {
     ),
     submitted: entry.submitted,
     approved: entry.approved,
+    voided: entry.voided.map(mark => mark.view()),
   }
 }

@@ -10,7 +10,7 @@ import ./breakdown_view { BreakdownView }
 import ./carcass { Carcass }
 import ./costing { Costing, Piece }
 import ./product { ProductCode }
-import ./stamp
+import ./stamp { Voiding, VoidRequest }
 import ./state { database, State }
 
 pub fn add_routes(edit router: http.Router<Text>) {
@@ -21,6 +21,7 @@ pub fn add_routes(edit router: http.Router<Text>) {
 
   router.read("GET /breakdowns/:id", show)
   router.write("POST /breakdowns/:id/approve", approve)
+  router.write("POST /breakdowns/:id/void", void)
 }
 
 data Weighed { product: ProductCode, kg: Weight }
@@ -65,7 +66,10 @@ fn submit(caller: SignedIn<Text>, request: Request, id: Str, new: NewBreakdown) 
   database.write(request, caller, (state, tx) => {
     carcass = error.found(state.carcasses.get(id))
     if state.is_cut(id) {
-      fail error.conflict("this carcass already has a breakdown", code: "already_cut")
+      fail error.conflict(
+        "this carcass already has a breakdown that isn't void",
+        code: "already_cut",
+      )
     }
 
     entry = Breakdown {
@@ -94,6 +98,18 @@ fn approve(caller: Staff<Text>, request: Request, id: Str) -> Response {
     }
 
     entry.approved = stamp.of(tx)
+    state.breakdowns.put(id, entry)
+    http.json_of(200, breakdown_view.of(id, entry))
+  })
+}
+
+fn void(caller: Staff<Text>, request: Request, id: Str, why: VoidRequest) -> Response {
+  database.write(request, caller, (state, tx) => {
+    var entry = error.found(state.breakdowns.get(id))
+    access.check_may_void(tx, entry)
+    if entry.voided is not none { fail error.conflict("this breakdown is void", code: "void") }
+
+    entry.voided = Voiding { stamp: stamp.of(tx), reason: why.reason }
     state.breakdowns.put(id, entry)
     http.json_of(200, breakdown_view.of(id, entry))
   })

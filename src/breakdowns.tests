@@ -1,6 +1,6 @@
 import tasks
 import server/scenarios
-import ./shop { at_limit, cut_up, over_limit, set_price, sign_off, with_shop }
+import ./shop { at_limit, cut_up, over_limit, set_price, sign_off, strike_out, with_shop }
 
 with scenarios
 
@@ -109,5 +109,45 @@ test "when two managers approve at once, only one is recorded" {
     (id, managers) = (cut_up(shop.bo, shop.buy(), over_limit).text_at("id"), [shop.mia, shop.max])
     statuses = simulate(only: [], () => tasks.map_index(2, i => sign_off(managers[i], id).status()))
     expect statuses.sorted() == [200, 409]
+  })
+}
+
+test "a mistake is voided and submitted again, and both stay in the book" {
+  with_shop(shop => {
+    carcass_id = shop.buy()
+    wrong = cut_up(shop.bo, carcass_id, at_limit)
+    path = "/breakdowns/{wrong.text_at("id")}"
+    expect strike_out(shop.bo, path).status() == 403
+    expect shop.mia.post("{path}/void", `{"reason":" "}`).status() == 400
+    expect strike_out(shop.mia, path).text_at("status") == "void"
+    expect strike_out(shop.max, path).status() == 409
+
+    expect set_price(shop.mia, "ribeye", "cut", "50").status() == 200
+    corrected = cut_up(shop.bo, carcass_id, over_limit)
+    expect corrected.text_at("status") == "open"
+    expect corrected.json_at("pieces.0.price_per_kg") == "50.00"
+
+    kept = shop.bo.get(path)
+    expect kept.text_at("voided.reason") == "The scale was off"
+    expect kept.json_at("pieces") == wrong.json_at("pieces")
+  })
+}
+
+test "an open breakdown is turned down only by another manager, and then can't be approved" {
+  with_shop(shop => {
+    id = cut_up(shop.mia, shop.buy(), over_limit).text_at("id")
+    expect strike_out(shop.mia, "/breakdowns/{id}").text_at("error") == "own_breakdown"
+    expect strike_out(shop.max, "/breakdowns/{id}").status() == 200
+    expect sign_off(shop.max, id).text_at("message") == "this breakdown is void"
+  })
+}
+
+test "a manager can void their own closed breakdown, and its approval doesn't carry over" {
+  with_shop(shop => {
+    carcass_id = shop.buy()
+    id = cut_up(shop.mia, carcass_id, over_limit).text_at("id")
+    expect sign_off(shop.max, id).status() == 200
+    expect strike_out(shop.mia, "/breakdowns/{id}").status() == 200
+    expect cut_up(shop.mia, carcass_id, over_limit).text_at("status") == "open"
   })
 }

@@ -4,7 +4,7 @@
 // - Weights or cents don't add up. `Costing`'s claims rule that out, and `State.rules` ties each
 //   Costing to its carcass and to the price list.
 // - Too much waste is closed without a second person. `Breakdown.status` is worked out from the
-//   waste and the approval, and `State.rules` says who may give one.
+//   waste and the approval, and `State.rules` says who may give one, or void an open breakdown.
 // - A carcass's cost is counted twice. `State.rules` refuses that.
 // - Someone who isn't a manager changes a price or a carcass. `State.rules` refuses that.
 // - An entry is edited or erased, as by a later price. `State.rules` refuses that.

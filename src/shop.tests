@@ -78,3 +78,8 @@ pub fn cut_up(butcher: TestClient, carcass_id: Str, body: Str) -> Reply {
 pub fn sign_off(manager: TestClient, id: Str) -> Reply {
   manager.post("/breakdowns/{id}/approve", "")
 }
+
+// `path` is a breakdown's or a carcass's.
+pub fn strike_out(manager: TestClient, path: Str) -> Reply {
+  manager.post("{path}/void", `{"reason":"The scale was off"}`)
+}

@@ -1,5 +1,6 @@
 // Who did something, and when.
 import json { Json }
+import unicode
 import server/saved_state { Tx }
 
 // `by` is a staff id.
@@ -7,3 +8,20 @@ pub data Stamp { by: Text, at: Moment }
 pub Stamp is Json
 
 pub fn of(tx: Tx) -> Stamp { Stamp { by: tx.user_id, at: tx.now } }
+
+pub type Reason = Text
+  where not unicode.trim(it).is_empty() and it.char_count() <= 1_000,
+    "must be 1 to 1,000 characters"
+
+// The mark on an entry that was a mistake. The entry stays in the book, but no longer counts.
+pub data Voiding { stamp: Stamp, reason: Reason }
+
+pub data VoidRequest { reason: Reason }
+pub VoidRequest is Json
+
+pub data VoidingView { by: Text, at: Moment, reason: Text }
+pub VoidingView is Json
+
+pub fn Voiding.view(self) -> VoidingView {
+  VoidingView { by: @stamp.by, at: @stamp.at, reason: @reason }
+}

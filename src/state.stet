@@ -7,10 +7,13 @@ import ./carcass { Carcass }
 import ./product { Price }
 import ./stamp { Stamp }
 
-pub data BreakdownIndexes { carcass: store.Index<Text> }
+// `standing` finds a carcass's breakdown that isn't void.
+pub data BreakdownIndexes { standing: store.Index<Text> }
 
 pub BreakdownIndexes is store.Indexes<Text, Breakdown> {
-  fn add_keys(edit self, _id: Text, entry: Breakdown) { @carcass.add(entry.carcass_id) }
+  fn add_keys(edit self, _id: Text, entry: Breakdown) {
+    if entry.voided is none { @standing.add(entry.carcass_id) }
+  }
 }
 
 pub type State {
@@ -22,7 +25,7 @@ pub type State {
 pub State is store.Tables
 
 pub fn State.is_cut(self, carcass_id: Str) -> Bool {
-  @breakdowns.count_by(it => it.carcass, carcass_id) > 0
+  @breakdowns.count_by(it => it.standing, carcass_id) > 0
 }
 
 pub const database = saved_state.Database<State>.new()
@@ -66,7 +69,8 @@ pub State is saved_state.Stored {
 
     breakdowns_stay = breakdowns.all_changes(before.breakdowns, (_, was, now) => {
       earlier = was else return true
-      now is some(later) and later == Breakdown { ..earlier, approved: later.approved }
+      now is some(later)
+        and later == Breakdown { ..earlier, approved: later.approved, voided: later.voided }
     })
 
     kept_breakdowns = tx.keeps_rule("a breakdown stays as it was submitted", breakdowns_stay)
@@ -85,9 +89,21 @@ pub State is saved_state.Stored {
     kept_approval = tx.keeps_rule("only another manager approves, once", approved_by_another)
     proved require kept_approval
 
+    voided_by_manager = breakdowns.all_changes(before.breakdowns, (_, was, now) => {
+      if now?.voided == was?.voided { return true }
+      earlier = was else return false
+      mark = now?.voided else return false
+      is_own_open = earlier.status() is :open and earlier.submitted.by == tx.user_id
+      earlier.voided is none and is_signed(mark.stamp, tx) and is_manager and not is_own_open
+    })
+
+    kept_voiding =
+      tx.keeps_rule("a manager voids for good, but not their own open breakdown", voided_by_manager)
+    proved require kept_voiding
+
     counted_once = breakdowns.all_changes(before.breakdowns, (_, _, now) => {
       entry = now else return true
-      breakdowns.count_by(it => it.carcass, entry.carcass_id) <= 1
+      entry.voided is not none or breakdowns.count_by(it => it.standing, entry.carcass_id) <= 1
     })
 
     kept_once = tx.keeps_rule("a carcass's cost is counted once", counted_once)

@@ -2,6 +2,7 @@
 // would notice if a rule were weakened or removed.
 import ./amounts { Cost, PricePerKg, Weight }
 import ./costing { Piece }
+import ./stamp { Voiding }
 
 const noon = Moment.from_seconds(1_800_014_400)
 
@@ -122,4 +123,20 @@ test "only another manager approves, once" {
   expect rule_against(stocked(), "bo", :butcher, approved_by("mia")) == rule
   expect rule_against(closed, "max", :manager, approved_by("max")) == rule
   expect rule_against(closed, "mia", :manager, wasteful()) == rule
+}
+
+fn mark(who: Str) -> Voiding { Voiding { stamp: by(who), reason: "a mistake" } }
+fn voided_by(who: Str) -> Breakdown { Breakdown { ..wasteful(), voided: mark(who) } }
+
+test "a manager voids for good, but not their own open breakdown" {
+  (waiting, gone) = (holding(wasteful()), holding(voided_by("mia")))
+  expect rule_against(waiting, "mia", :manager, voided_by("mia")) is none
+
+  rule = "a manager voids for good, but not their own open breakdown"
+  expect rule_against(waiting, "bo", :manager, voided_by("bo")) == rule
+  expect rule_against(waiting, "bea", :butcher, voided_by("bea")) == rule
+  expect rule_against(waiting, "max", :manager, voided_by("mia")) == rule
+  expect rule_against(stocked(), "bo", :manager, voided_by("bo")) == rule
+  expect rule_against(gone, "max", :manager, voided_by("max")) == rule
+  expect rule_against(gone, "mia", :manager, wasteful()) == rule
 }
