@@ -64,14 +64,7 @@ fn work_out_costs(state: State, carcass: Carcass, new: NewBreakdown) -> Costing 
 
 fn submit(caller: SignedIn<Text>, request: Request, id: Str, new: NewBreakdown) -> Response {
   database.write(request, caller, (state, tx) => {
-    carcass = error.found(state.carcasses.get(id))
-    if state.is_cut(id) {
-      fail error.conflict(
-        "this carcass already has a breakdown that isn't void",
-        code: "already_cut",
-      )
-    }
-
+    carcass = state.uncut_carcass(id)
     entry = Breakdown {
       carcass_id: id,
       costing: work_out_costs(state, carcass, new),

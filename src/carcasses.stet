@@ -7,15 +7,17 @@ import ./access
 import ./amounts { Cost, WasteLimit, Weight }
 import ./carcass { Carcass, Label }
 import ./paging { PageSize }
-import ./stamp { Stamp }
-import ./state { database }
+import ./stamp { Stamp, Voiding, VoidingView, VoidRequest }
+import ./state { database, State }
 
 pub fn add_routes(edit router: http.Router<Text>) {
   router.write("POST /carcasses", enter)
   router.read("GET /carcasses", list)
   router.read("GET /carcasses/:id", show)
+  router.write("POST /carcasses/:id/void", void)
 }
 
+// `breakdown_id` is its breakdown that isn't void.
 data CarcassView {
   id: Text,
   label: Text,
@@ -23,13 +25,24 @@ data CarcassView {
   cost: Cost,
   max_waste_percent: WasteLimit,
   entered: Stamp,
+  voided: VoidingView?,
+  breakdown_id: Text?,
 }
 
 CarcassView is Json { writes_null = true }
 
-fn view(id: Str, carcass: Carcass) -> CarcassView {
-  Carcass { label, kg, cost, max_waste_percent, entered } = carcass
-  CarcassView { id, label, kg, cost, max_waste_percent, entered }
+fn view(state: State, id: Str, carcass: Carcass) -> CarcassView {
+  Carcass { label, kg, cost, max_waste_percent, entered, voided } = carcass
+  CarcassView {
+    id,
+    label,
+    kg,
+    cost,
+    max_waste_percent,
+    entered,
+    voided: voided.map(mark => mark.view()),
+    breakdown_id: state.breakdown_of(id),
+  }
 }
 
 data NewCarcass is Json { label: Label, kg: Weight, cost: Cost, max_waste_percent: WasteLimit }
@@ -41,7 +54,7 @@ fn enter(caller: Staff<Text>, request: Request, new: NewCarcass) -> Response {
     carcass = Carcass { label, kg, cost, max_waste_percent, entered: stamp.of(tx) }
     id = tx.new_id()
     state.carcasses.insert(id, carcass)
-    Created(view(id, carcass)).respond()
+    Created(view(state, id, carcass)).respond()
   })
 }
 
@@ -52,11 +65,21 @@ CarcassList is Json { writes_null = true }
 fn list(_: SignedIn<Text>, request: Request, wanted: Wanted) -> CarcassList {
   database.read(request, state => {
     newest_first = state.carcasses.all().reversed()
-    page = newest_first.page(wanted.from, wanted.limit, (id, carcass) => view(id, carcass))
+    page = newest_first.page(wanted.from, wanted.limit, (id, carcass) => view(state, id, carcass))
     CarcassList { carcasses: page.items, next: page.next }
   })
 }
 
 fn show(_: SignedIn<Text>, request: Request, id: Str) -> CarcassView {
-  database.read(request, state => view(id, error.found(state.carcasses.get(id))))
+  database.read(request, state => view(state, id, error.found(state.carcasses.get(id))))
+}
+
+fn void(caller: Staff<Text>, request: Request, id: Str, why: VoidRequest) -> Response {
+  database.write(request, caller, (state, tx) => {
+    access.check_manager(tx)
+    var carcass = state.uncut_carcass(id)
+    carcass.voided = Voiding { stamp: stamp.of(tx), reason: why.reason }
+    state.carcasses.put(id, carcass)
+    http.json_of(200, view(state, id, carcass))
+  })
 }

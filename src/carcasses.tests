@@ -1,5 +1,6 @@
+import tasks
 import server/scenarios { anonymous }
-import ./shop { side_of_beef, with_shop }
+import ./shop { at_limit, cut_up, side_of_beef, strike_out, with_shop }
 
 with scenarios
 
@@ -44,5 +45,34 @@ test "a carcass with a bad field is refused" {
       reply = shop.mia.post("/carcasses", side_of_beef.replace(good, bad))
       expect reply.status() == 400 and reply.text_at("field") == field
     }
+  })
+}
+
+test "a carcass is voided once its breakdown is, and then can't be cut" {
+  with_shop(shop => {
+    id = shop.buy()
+    path = "/carcasses/{id}"
+    breakdown_id = cut_up(shop.bo, id, at_limit).text_at("id")
+    expect shop.bo.get(path).text_at("breakdown_id") == breakdown_id
+    expect strike_out(shop.mia, path).text_at("error") == "already_cut"
+
+    expect strike_out(shop.mia, "/breakdowns/{breakdown_id}").status() == 200
+    expect shop.bo.get(path).json_at("breakdown_id") == "null"
+    expect strike_out(shop.bo, path).status() == 403
+    expect strike_out(shop.mia, path).text_at("voided.reason") == "The scale was off"
+    expect strike_out(shop.max, path).text_at("error") == "void"
+    expect cut_up(shop.bo, id, at_limit).text_at("error") == "void"
+  })
+}
+
+test "when a carcass is cut and voided at once, only one of them happens" {
+  with_shop(shop => {
+    id = shop.buy()
+    replies = simulate(only: [], () => tasks.map_index(2, i => {
+      if i == 0 { cut_up(shop.bo, id, at_limit) } else { strike_out(shop.mia, "/carcasses/{id}") }
+    }))
+
+    statuses = replies.map(reply => reply.status())
+    expect statuses == [201, 409] or statuses == [409, 200]
   })
 }

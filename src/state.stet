@@ -1,4 +1,5 @@
 // The stored data, and the rules that every change to it follows.
+import error
 import server/saved_state { Tx }
 import server/store
 import ./access { Role }
@@ -12,7 +13,7 @@ pub data BreakdownIndexes { standing: store.Index<Text> }
 
 pub BreakdownIndexes is store.Indexes<Text, Breakdown> {
   fn add_keys(edit self, _id: Text, entry: Breakdown) {
-    if entry.voided is none { @standing.add(entry.carcass_id) }
+    if entry.voided is none { @standing.add_unique(entry.carcass_id) }
   }
 }
 
@@ -24,8 +25,20 @@ pub type State {
 
 pub State is store.Tables
 
-pub fn State.is_cut(self, carcass_id: Str) -> Bool {
-  @breakdowns.count_by(it => it.standing, carcass_id) > 0
+// Returns the id of the carcass's breakdown that isn't void.
+pub fn State.breakdown_of(self, carcass_id: Str) -> Text? {
+  @breakdowns.find(it => it.standing, carcass_id).map(((id, _)) => id)
+}
+
+// Returns a carcass that can still be cut or voided, or fails with the reason why it can't.
+pub fn State.uncut_carcass(self, id: Str) -> Carcass {
+  carcass = error.found(@carcasses.get(id))
+  if carcass.voided is not none { fail error.conflict("this carcass is void", code: "void") }
+  if @breakdowns.count_by(it => it.standing, id) > 0 {
+    fail error.conflict("this carcass has a breakdown that isn't void", code: "already_cut")
+  }
+
+  carcass
 }
 
 pub const database = saved_state.Database<State>.new()
@@ -49,13 +62,25 @@ pub State is saved_state.Stored {
 
     carcasses_stay = carcasses.all_changes(before.carcasses, (_, was, now) => {
       match (was, now) {
-        (none, some(new)) => is_signed(new.entered, tx)
-        _ => was == now
+        (none, some(new)) => is_signed(new.entered, tx) and new.voided is none
+        (some(earlier), some(later)) => later == Carcass { ..earlier, voided: later.voided }
+        (_, none) => false
       }
     })
 
     kept_carcasses = tx.keeps_rule("a carcass stays as it was entered", carcasses_stay)
     proved require kept_carcasses
+
+    voided_uncut = carcasses.all_changes(before.carcasses, (id, was, now) => {
+      if now?.voided == was?.voided { return true }
+      mark = now?.voided else return false
+      was?.voided is none
+        and is_signed(mark.stamp, tx)
+        and breakdowns.count_by(it => it.standing, id) == 0
+    })
+
+    kept_uncut = tx.keeps_rule("only an uncut carcass is voided, and for good", voided_uncut)
+    proved require kept_uncut
 
     starts_right = breakdowns.all_changes(before.breakdowns, (_, was, now) => {
       match (was, now) {
@@ -115,7 +140,8 @@ fn is_signed(stamp: Stamp, tx: Tx) -> Bool { stamp.by == tx.user_id and stamp.at
 
 fn State.agrees_with(self, entry: Breakdown) -> Bool {
   carcass = @carcasses.get(entry.carcass_id) else return false
-  entry.costing.carcass_kg == carcass.kg
+  carcass.voided is none
+    and entry.costing.carcass_kg == carcass.kg
     and entry.costing.cost == carcass.cost
     and entry.max_waste_percent == carcass.max_waste_percent
     and entry.costing.pieces.all(piece => {

@@ -140,3 +140,22 @@ test "a manager voids for good, but not their own open breakdown" {
   expect rule_against(gone, "max", :manager, voided_by("max")) == rule
   expect rule_against(gone, "mia", :manager, wasteful()) == rule
 }
+
+test "only an uncut carcass is voided, and for good" {
+  struck = Carcass { ..beef(), voided: mark("mia") }
+  var gone = stocked()
+  gone.carcasses.put("c", struck)
+  expect broken_rule(stocked(), "mia", :manager, state => state.carcasses.put("c", struck)) is none
+
+  rule = "only an uncut carcass is voided, and for good"
+  expect broken_rule(
+    holding(wasteful()),
+    "mia",
+    :manager,
+    state => state.carcasses.put("c", struck),
+  ) == rule
+  expect broken_rule(stocked(), "max", :manager, state => state.carcasses.put("c", struck)) == rule
+  expect broken_rule(gone, "mia", :manager, state => state.carcasses.put("c", beef())) == rule
+  expect rule_against(gone, "bo", :butcher, wasteful())
+    == "a new breakdown matches its carcass and the prices"
+}
