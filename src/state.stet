@@ -126,9 +126,11 @@ pub State is saved_state.Stored {
       tx.keeps_rule("a manager voids for good, but not their own open breakdown", voided_by_manager)
     proved require kept_voiding
 
+    // A proof starts from any rows at all, so this says that no change adds a second.
     counted_once = breakdowns.all_changes(before.breakdowns, (_, _, now) => {
       entry = now else return true
-      entry.voided is not none or breakdowns.count_by(it => it.standing, entry.carcass_id) <= 1
+      count = breakdowns.count_by(it => it.standing, entry.carcass_id)
+      count <= 1 or count <= before.breakdowns.count_by(it => it.standing, entry.carcass_id)
     })
 
     kept_once = tx.keeps_rule("a carcass's cost is counted once", counted_once)
