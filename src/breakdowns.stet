@@ -2,13 +2,15 @@
 import error
 import json { Json }
 import server/http { Created, Reply, Request, Response, SignedIn, Staff }
+import server/store
 import server/verbs { Verbs }
 import ./access
 import ./amounts { WasteWeight, Weight }
-import ./breakdown { Breakdown }
+import ./breakdown { Breakdown, Status }
 import ./breakdown_view { BreakdownView }
 import ./carcass { Carcass }
 import ./costing { Costing, Piece }
+import ./paging { PageSize, WantedPage }
 import ./product { ProductCode }
 import ./stamp { Voiding, VoidRequest }
 import ./state { database, State }
@@ -19,6 +21,8 @@ pub fn add_routes(edit router: http.Router<Text>) {
     group.write("POST /carcasses/:id/breakdowns", submit)
   })
 
+  router.read("GET /carcasses/:id/breakdowns", history)
+  router.read("GET /breakdowns", list)
   router.read("GET /breakdowns/:id", show)
   router.write("POST /breakdowns/:id/approve", approve)
   router.write("POST /breakdowns/:id/void", void)
@@ -75,6 +79,39 @@ fn submit(caller: SignedIn<Text>, request: Request, id: Str, new: NewBreakdown) 
     new_id = tx.new_id()
     state.breakdowns.insert(new_id, entry)
     Created(breakdown_view.of(new_id, entry)).respond()
+  })
+}
+
+data BreakdownList { breakdowns: List<BreakdownView>, next: Text? }
+BreakdownList is Json { writes_null = true }
+
+fn list_of(take page: store.Page<BreakdownView>) -> BreakdownList {
+  BreakdownList { breakdowns: page.items, next: page.next }
+}
+
+data Search is http.Query { status: Status?, from: Text = "", limit: PageSize = paging.usual_size }
+
+fn list(_: SignedIn<Text>, request: Request, wanted: Search) -> BreakdownList {
+  database.read(request, state => {
+    list_of(match wanted.status {
+      some(status) => state.breakdowns
+        .all_with_key(it => it.status, status.name)
+        .reversed()
+        .page(wanted.from, wanted.limit, (id, entry) => breakdown_view.of(id, entry))
+      none => state.breakdowns.all()
+        .reversed()
+        .page(wanted.from, wanted.limit, (id, entry) => breakdown_view.of(id, entry))
+    })
+  })
+}
+
+fn history(_: SignedIn<Text>, request: Request, id: Str, wanted: WantedPage) -> BreakdownList {
+  database.read(request, state => {
+    if not state.carcasses.has(id) { fail error.not_found() }
+    newest_first = state.breakdowns.all_with_key(it => it.carcass, id).reversed()
+    list_of(
+      newest_first.page(wanted.from, wanted.limit, (key, entry) => breakdown_view.of(key, entry))
+    )
   })
 }
 

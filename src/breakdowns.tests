@@ -151,3 +151,30 @@ test "a manager can void their own closed breakdown, and its approval doesn't ca
     expect cut_up(shop.mia, carcass_id, over_limit).text_at("status") == "open"
   })
 }
+
+fn ids_in(reply: scenarios.Reply) -> List<Text> {
+  List.filled_by(reply.int_at("breakdowns.size"), i => reply.text_at("breakdowns.{i}.id"))
+}
+
+test "breakdowns are listed by status and by carcass, newest first" {
+  with_shop(shop => {
+    carcass_id = shop.buy()
+    struck = cut_up(shop.bo, carcass_id, over_limit).text_at("id")
+    expect strike_out(shop.mia, "/breakdowns/{struck}").status() == 200
+    closed = cut_up(shop.bo, carcass_id, at_limit).text_at("id")
+    waiting = cut_up(shop.bea, shop.buy(), over_limit).text_at("id")
+
+    expect ids_in(shop.bo.get("/breakdowns")) == [waiting, closed, struck]
+    expect ids_in(shop.bo.get("/breakdowns?status=open")) == [waiting]
+    expect ids_in(shop.bo.get("/breakdowns?status=void")) == [struck]
+    expect ids_in(shop.bo.get("/carcasses/{carcass_id}/breakdowns")) == [closed, struck]
+    expect shop.bo.get("/breakdowns?status=lost").status() == 400
+    expect shop.bo.get("/carcasses/missing/breakdowns").status() == 404
+
+    expect sign_off(shop.mia, waiting).status() == 200
+    expect ids_in(shop.bo.get("/breakdowns?status=open")).is_empty()
+    first = shop.bo.get("/breakdowns?status=closed&limit=1")
+    expect ids_in(first) == [waiting]
+    expect ids_in(shop.bo.get("/breakdowns?status=closed&from={first.text_at("next")}")) == [closed]
+  })
+}

@@ -6,7 +6,7 @@ import server/verbs { Verbs }
 import ./access
 import ./amounts { Cost, WasteLimit, Weight }
 import ./carcass { Carcass, Label }
-import ./paging { PageSize }
+import ./paging { WantedPage }
 import ./stamp { Stamp, Voiding, VoidingView, VoidRequest }
 import ./state { database, State }
 
@@ -58,11 +58,10 @@ fn enter(caller: Staff<Text>, request: Request, new: NewCarcass) -> Response {
   })
 }
 
-data Wanted is http.Query { from: Text = "", limit: PageSize = paging.usual_size }
 data CarcassList { carcasses: List<CarcassView>, next: Text? }
 CarcassList is Json { writes_null = true }
 
-fn list(_: SignedIn<Text>, request: Request, wanted: Wanted) -> CarcassList {
+fn list(_: SignedIn<Text>, request: Request, wanted: WantedPage) -> CarcassList {
   database.read(request, state => {
     newest_first = state.carcasses.all().reversed()
     page = newest_first.page(wanted.from, wanted.limit, (id, carcass) => view(state, id, carcass))

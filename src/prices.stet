@@ -5,7 +5,7 @@ import server/http { Request, Response, SignedIn, Staff }
 import server/verbs { Verbs }
 import ./access
 import ./amounts { PricePerKg }
-import ./paging { PageSize }
+import ./paging { WantedPage }
 import ./product { Kind, Price, ProductCode }
 import ./state { database }
 
@@ -22,11 +22,10 @@ fn view(product: Str, price: Price) -> PriceView {
   PriceView { product, kind: price.kind, price_per_kg: price.per_kg }
 }
 
-data Wanted is http.Query { from: Text = "", limit: PageSize = paging.usual_size }
 data PriceList { prices: List<PriceView>, next: Text? }
 PriceList is Json { writes_null = true }
 
-fn list(_: SignedIn<Text>, request: Request, wanted: Wanted) -> PriceList {
+fn list(_: SignedIn<Text>, request: Request, wanted: WantedPage) -> PriceList {
   database.read(request, state => {
     page = state.prices.all().page(wanted.from, wanted.limit, (code, price) => view(code, price))
     PriceList { prices: page.items, next: page.next }

@@ -8,11 +8,16 @@ import ./carcass { Carcass }
 import ./product { Price }
 import ./stamp { Stamp }
 
-// `standing` finds a carcass's breakdown that isn't void.
-pub data BreakdownIndexes { standing: store.Index<Text> }
+pub data BreakdownIndexes {
+  carcass: store.Index<Text>,
+  standing: store.Index<Text>,  // by carcass too, but without those that are void
+  status: store.Index<Text>,
+}
 
 pub BreakdownIndexes is store.Indexes<Text, Breakdown> {
   fn add_keys(edit self, _id: Text, entry: Breakdown) {
+    @carcass.add(entry.carcass_id)
+    @status.add(entry.status().name)
     if entry.voided is none { @standing.add_unique(entry.carcass_id) }
   }
 }
