@@ -59,7 +59,10 @@ fn list(_: SignedIn<Text>) -> StaffList {
 }
 
 // An owner can only be added by whoever starts the server.
-type Job = Role where it is not :owner, "must be butcher or manager"
+table Job | rank: Int {
+  butcher | Role.butcher.rank
+  manager | Role.manager.rank
+}
 
 data NewStaff is Json { name: Text, password: Text, role: Job }
 
