@@ -5,9 +5,12 @@ It's run in an empty folder, with the program's path in PROGRAM and its address 
 """
 import json
 import os
+import random
 import subprocess
 import urllib.request
+from concurrent.futures import ThreadPoolExecutor
 from decimal import Decimal
+from fractions import Fraction
 
 PROGRAM, URL = os.environ["PROGRAM"], os.environ["URL"]
 OWNER = {"OWNER_NAME": "olga", "OWNER_PASSWORD": "olga password"}
@@ -33,18 +36,69 @@ def log_in(name):
     return call(None, "POST", "/login", {"name": name, "password": f"{name} password"})["token"]
 
 
+def expected_cents(cost, values):
+    """The README's way of sharing a cost, in exact fractions."""
+    total = sum(values)
+    exact = [Fraction(cost * value, total) for value in values]
+    shares = [int(share) for share in exact]
+    neediest = sorted(range(len(values)), key=lambda i: shares[i] - exact[i])
+    for i in neediest[: cost - sum(shares)]:
+        shares[i] += 1
+    return shares
+
+
+def book_largest(token, prices, seed):
+    """Books the heaviest and dearest carcass in the most pieces, and checks every cent."""
+    rng = random.Random(seed)
+    carcass = {"label": "🐄" * 200, "kg": 10_000, "cost": 1_000_000_000, "max_waste_percent": 0}
+    carcass_id = call(token, "POST", "/carcasses", carcass)["id"]
+    pieces = [(rng.choice(list(prices)), rng.randint(1, 9_999)) for _ in range(1_000)]
+    body = {
+        "pieces": [{"product": code, "kg": grams / 1000} for code, grams in pieces],
+        "waste_kg": (10_000_000 - sum(grams for _, grams in pieces)) / 1000,
+    }
+    booked = call(token, "POST", f"/carcasses/{carcass_id}/breakdowns", body)
+    wanted = expected_cents(100_000_000_000, [grams * prices[code] for code, grams in pieces])
+    assert [piece["cost"] * 100 for piece in booked["pieces"]] == wanted
+    return booked
+
+
+def all_open(token):
+    found, cursor = [], ""
+    while cursor is not None:
+        page = call(token, "GET", f"/breakdowns?status=open&limit=200&from={cursor}")
+        found += page["breakdowns"]
+        cursor = page["next"]
+    return {entry["id"]: entry for entry in found}
+
+
 without_owner = subprocess.run([PROGRAM], capture_output=True, timeout=30)
 assert without_owner.returncode == 2 and b"OWNER_NAME" in without_owner.stderr, without_owner
 
 server = start(OWNER)
 try:
     olga = log_in("olga")
+    call(olga, "POST", "/staff", {"name": "mia", "password": "mia password", "role": "manager"})
+    mia = log_in("mia")
 
-    # The session is really on the disk, and the owner's settings are only needed once.
+    # The longest codes, with prices in cents from the lowest to the highest.
+    prices = {f"{cents:064}": cents for cents in [1, 7, 1_299, 99_999_989, 100_000_000]}
+    for code, cents in prices.items():
+        call(mia, "PUT", f"/prices/{code}", {"kind": "cut", "price_per_kg": cents / 100})
+
+    # These are more than the largest page can hold.
+    with ThreadPoolExecutor(8) as pool:
+        booked = list(pool.map(lambda seed: book_largest(olga, prices, seed), range(201)))
+
+    # It's all really on the disk, and the owner's settings are only needed once.
     server.kill()
     server.wait()
     server = start({})
-    call(olga, "PUT", "/prices/ribeye", {"kind": "cut", "price_per_kg": 30})
+    assert all_open(mia) == {entry["id"]: entry for entry in booked}
+
+    path = f"/breakdowns/{booked[0]['id']}"
+    assert call(mia, "POST", f"{path}/approve")["status"] == "closed"
+    assert call(mia, "POST", f"{path}/void", {"reason": "🐄" * 1_000})["status"] == "void"
 
     server.terminate()
     assert server.wait(10) == 0, "the server didn't stop cleanly"
