@@ -33,6 +33,12 @@ type WeighedPieces = List<Weighed> where it.size <= 1_000, "can have at most 1,0
 data NewBreakdown is Json { pieces: WeighedPieces, waste_kg: WasteWeight }
 
 fn at_current_prices(state: State, weighed: [Weighed]) -> List<Piece> {
+  claim if succeeds {
+    result.size == weighed.size and every i in 0..weighed.size {
+      result[i].product == weighed[i].product and result[i].kg == weighed[i].kg
+    }
+  }
+
   var pieces = List<Piece>()
   for at, line in weighed {
     price = state.prices.get(line.product) else {

@@ -16,6 +16,9 @@ pub data BreakdownIndexes {
 
 pub BreakdownIndexes is store.Indexes<Text, Breakdown> {
   fn add_keys(edit self, _id: Text, entry: Breakdown) {
+    // The rules and the routes both trust this index, so only this claim would notice a slip in it.
+    claim if entry.voided is none { @standing.has(entry.carcass_id) }
+
     @carcass.add(entry.carcass_id)
     @status.add(entry.status().name)
     if entry.voided is none { @standing.add_unique(entry.carcass_id) }
