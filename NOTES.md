@@ -7,6 +7,9 @@
   that a mistyped price can be put right too. The voided one keeps its own figures.
 - **Is the accepted share of waste for the shop or for a carcass?** For a carcass, since beef and
   lamb differ. So a manager who enters a carcass and then cuts it has chosen their own limit.
+- **Can an author withdraw an open breakdown?** No, even for a typo, or they could hide the loss by
+  sending other weights. In a shop with one manager, that manager's own open breakdown has to wait
+  until there's a second.
 - **What if a whole carcass is waste?** Nothing could carry its cost, so the breakdown is refused. A
   manager voids the carcass with the reason, and no second manager is asked.
 - **Who adds staff?** Only the owner, since a manager who could add accounts could approve their own
@@ -16,8 +19,24 @@
 1. Cuts, trim and waste add up to the carcass's weight, to the gram.
 2. The pieces' costs add up to what we paid, to the cent, and each is less than a cent from its
    exact share by weight times selling price.
-3. A breakdown with too much waste stays open until a manager other than its author approves it.
+3. A breakdown with too much waste stays open until a manager other than its author approves it, or
+   turns it down by voiding it.
 4. A price change never alters a breakdown that's in the book.
 5. No carcass's cost is counted twice: it has at most one breakdown that isn't void.
 6. Nothing is erased from the book. A mistake is voided, with who did it, when and why.
-7. Only staff see the book, and only managers set weights bought, costs, prices and waste limits.
+7. Only staff see the book, and only managers enter carcasses and set prices.
+
+## Other rules
+- One server keeps one shop's book, in one currency.
+- Trim is salable: it has a price, counts toward the yield and carries its share of the cost.
+- Waste exactly at the limit is accepted. The exact weights decide, and not the rounded percentage.
+- Yield, sale value and cost per kg are shown rounded half up. The waste shown is 100% less the yield.
+- Every piece needs a listed price of at least 0.01 per kg. What's given away is entered as waste.
+- A product may be on several lines of a breakdown, and each line is costed by itself.
+- A product's code is 1 to 64 lower-case letters, digits or hyphens. Carcass labels may repeat.
+- A corrected breakdown with too much waste needs its own approval.
+- An approval or a void mark stands after its manager is demoted or disabled.
+- Staff are disabled and never removed. The owner can't be disabled or demoted.
+- Carcasses and breakdowns are listed newest first, and prices by code.
+- Limits: 10,000 kg and a cost of 0 to 1,000,000,000 for a carcass, 1,000,000 for a price per kg,
+  1,000 pieces in a breakdown, 200 characters in a label and 1,000 in a reason.
