@@ -8,8 +8,8 @@
 // - A carcass's cost is counted twice. `State.rules` refuses that.
 // - Someone who isn't a manager changes a price or a carcass. `State.rules` refuses that.
 // - An entry is edited or erased, as by a later price. `State.rules` refuses that.
-// - A stranger reads the book. Every route but /login and /healthz takes a signed-in caller, and only
-//   the owner adds staff. main.tests tries each route.
+// - A stranger reads the book. Every route but /login and /healthz takes a signed-in caller, and
+//   only the owner adds staff. main.tests tries each route.
 
 import cores
 import settings
