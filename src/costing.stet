@@ -20,6 +20,8 @@ pub type Costing {
   claim @pieces.sum(piece => piece.kg.units) + @waste_kg.units == @carcass_kg.units
   claim @shares.size == @pieces.size
   claim @shares.sum(share => share.units) == @cost.units
+  // The harm: no piece is booked as a gain, or as dearer than the whole carcass.
+  claim every share in @shares { 0 <= share <= @cost }
 
 pub Costing is store.Row
 
@@ -50,11 +52,6 @@ pub fn divide(carcass_kg: Weight, cost: Cost, pieces: [Piece], waste_kg: WasteWe
 
   claim if succeeds {
     every i in 0..pieces.size { is_within_a_cent(result.shares[i], cost, pieces[i], pieces) }
-  }
-
-  // The harm: no piece is booked as a gain, or as dearer than the whole carcass.
-  claim if succeeds {
-    every share in result.shares { 0 <= share <= cost }
   }
 
   total = pieces.sum(piece => Kg(piece.kg)) + waste_kg
