@@ -37,6 +37,11 @@ pub data BreakdownView {
 
 pub BreakdownView is Json { writes_null = true }
 
+// Whether `shown` is the whole number nearest to numerator / denominator, with a half going up.
+spec fn is_rounded(shown: Int, numerator: Int, denominator: Int) -> Bool {
+  (2 * shown - 1) * denominator <= 2 * numerator < (2 * shown + 1) * denominator
+}
+
 fn piece_view(piece: Piece, cost: Money) -> PieceView {
   Piece { product, kind, kg, price_per_kg } = piece
   sale_value =
@@ -63,6 +68,34 @@ pub fn of(id: Str, entry: Breakdown) -> BreakdownView {
       and result.pieces[i].kg == entry.costing.pieces[i].kg
       and result.pieces[i].price_per_kg == entry.costing.pieces[i].price_per_kg
   }
+
+  // The yield is the salable share of the carcass, in hundredths of a percent.
+  spec pieces = entry.costing.pieces
+  spec salable_grams = pieces.sum(piece => piece.kg.units)
+  claim is_rounded(result.yield_percent.units, 10_000 * salable_grams, result.carcass_kg.units)
+  claim result.yield_percent.units + result.waste_percent.units == 10_000
+  claim result.cuts_kg.units == pieces.sum(it => if it.kind is :cut { it.kg.units } else { 0 })
+  claim result.trim_kg.units == pieces.sum(it => if it.kind is :trim { it.kg.units } else { 0 })
+
+  // The limit shown is the most whole grams that are within it.
+  spec allowed = entry.max_waste_percent.units * result.carcass_kg.units
+  claim result.max_waste_kg.units * 10_000 <= allowed < (result.max_waste_kg.units + 1) * 10_000
+
+  // A sale value is in cents, and a cost per kg is in cents for 1,000 grams.
+  claim every shown in result.pieces {
+    is_rounded(shown.sale_value.units, shown.kg.units * shown.price_per_kg.units, 1_000)
+      and is_rounded(shown.cost_per_kg.units, shown.cost.units * 1_000, shown.kg.units)
+  }
+
+  // The harm: a butcher who checks the figures by hand finds that they disagree.
+  claim result.cuts_kg.units + result.trim_kg.units + result.waste_kg.units
+    == result.carcass_kg.units
+  claim result.pieces.sum(shown => shown.cost.units) == result.cost.units
+  claim 0 <= result.yield_percent <= 100
+  claim if result.status is :open { result.waste_kg > result.max_waste_kg }
+
+  // An entry that couldn't be shown would break every list that it's in, and can't be removed.
+  claim never panics
 
   figures = entry.costing
   yield_percent = percent_of(figures.carcass_kg - figures.waste_kg, figures.carcass_kg)
