@@ -60,11 +60,16 @@ fn percent_of(part: Kg, whole: Weight) -> Percent {
 
 pub fn of(id: Str, entry: Breakdown) -> BreakdownView {
   // What's sent is what was proved of the Breakdown.
+  claim result.id == id and result.carcass_id == entry.carcass_id
   claim result.status == entry.status()
+  claim result.submitted == entry.submitted and result.approved == entry.approved
+  claim stamp.shows(result.voided, entry.voided)
   claim result.carcass_kg == entry.costing.carcass_kg and result.waste_kg == entry.costing.waste_kg
   claim result.cost == entry.costing.cost and result.pieces.size == entry.costing.pieces.size
   claim every i in 0..result.pieces.size {
     result.pieces[i].cost == entry.costing.shares[i]
+      and result.pieces[i].product == entry.costing.pieces[i].product
+      and result.pieces[i].kind == entry.costing.pieces[i].kind
       and result.pieces[i].kg == entry.costing.pieces[i].kg
       and result.pieces[i].price_per_kg == entry.costing.pieces[i].price_per_kg
   }

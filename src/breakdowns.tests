@@ -1,5 +1,6 @@
+import json
 import tasks
-import server/scenarios
+import server/scenarios { wait }
 import ./shop { at_limit, cut_up, over_limit, set_price, sign_off, strike_out, with_shop }
 
 with scenarios
@@ -19,6 +20,30 @@ test "a butcher sees the yield and what each piece cost" {
       `"price_per_kg":10.00,"sale_value":400.00,"cost":250.00,"cost_per_kg":6.25`
     )
     expect reply.contains(`"price_per_kg":5.00,"sale_value":100.00,"cost":62.50,"cost_per_kg":3.13`)
+  })
+}
+
+test "a reply names each piece, and who submitted, approved and voided it, and when" {
+  with_shop(shop => {
+    (carcass_id, started) = (shop.buy(), Clock.now())
+    id = cut_up(shop.bo, carcass_id, over_limit).text_at("id")
+    wait(1h)
+    expect sign_off(shop.mia, id).status() == 200
+    wait(1h)
+    expect strike_out(shop.max, "/breakdowns/{id}").status() == 200
+
+    reply = shop.bea.get("/breakdowns/{id}")
+    expect reply.text_at("id") == id and reply.text_at("carcass_id") == carcass_id
+    expect [0, 1, 2].map(i => reply.text_at("pieces.{i}.product"))
+      == ["ribeye", "chuck", "beef-trim"]
+    expect [0, 1, 2].map(i => reply.text_at("pieces.{i}.kind")) == ["cut", "cut", "trim"]
+
+    marks = [("submitted", "bo"), ("approved", "mia"), ("voided", "max")]
+    for hours, (mark, name) in marks {
+      expect reply.text_at("{mark}.by") == shop.id_of(name)
+      at = json.decode<Moment>(reply.json_at("{mark}.at"))
+      expect 1h * hours <= at - started + 1ms < 1h * hours + 1m
+    }
   })
 }
 

@@ -32,6 +32,11 @@ data CarcassView {
 CarcassView is Json { writes_null = true }
 
 fn view(state: State, id: Str, carcass: Carcass) -> CarcassView {
+  claim result.id == id and result.label == carcass.label
+  claim result.kg == carcass.kg and result.cost == carcass.cost
+  claim result.max_waste_percent == carcass.max_waste_percent
+  claim result.entered == carcass.entered and stamp.shows(result.voided, carcass.voided)
+
   Carcass { label, kg, cost, max_waste_percent, entered, voided } = carcass
   CarcassView {
     id,

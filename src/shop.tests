@@ -58,6 +58,16 @@ pub fn with_shop(scene: fn(Shop)) {
   })
 }
 
+// Returns the id that the book knows someone by.
+pub fn Shop.id_of(self, name: Str) -> Text {
+  listed = @olga.get("/staff")
+  for i in 0..listed.int_at("staff.size") {
+    if listed.text_at("staff.{i}.name") == name { return listed.text_at("staff.{i}.id") }
+  }
+
+  panic("they work in the shop")
+}
+
 // Returns the id of a new `side_of_beef`.
 pub fn Shop.buy(self) -> Text { @mia.post("/carcasses", side_of_beef).text_at("id") }
 

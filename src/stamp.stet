@@ -25,3 +25,13 @@ pub VoidingView is Json
 pub fn Voiding.view(self) -> VoidingView {
   VoidingView { by: @stamp.by, at: @stamp.at, reason: @reason }
 }
+
+// Whether clients are told who voided an entry, when and why, or else that it isn't void.
+pub spec fn shows(view: VoidingView?, mark: Voiding?) -> Bool {
+  match (view, mark) {
+    (some(shown), some(saved)) =>
+      shown.by == saved.stamp.by and shown.at == saved.stamp.at and shown.reason == saved.reason
+    (none, none) => true
+    _ => false
+  }
+}
