@@ -1,6 +1,7 @@
 // How one carcass's weight and cost are divided among its pieces.
 import server/store
 import ./amounts { Cost, Kg, Money, PricePerKg, WasteWeight, Weight }
+import ./apportion
 import ./product { Kind, ProductCode }
 
 // A salable piece, with the price that it was costed at.
@@ -27,15 +28,12 @@ pub Costing is store.Row
 
 pub type Refusal = nothing_salable | weights_differ(total: Kg)
 
-spec fn total_value(pieces: [Piece]) -> Int {
-  pieces.sum(piece => piece.kg.units * piece.price_per_kg.units)
-}
-
-// Whether `share` is less than a cent from cost * (the piece's value / all pieces' value).
-spec fn is_within_a_cent(share: Money, cost: Cost, piece: Piece, pieces: [Piece]) -> Bool {
-  (share.units - 1) * total_value(pieces)
-    < cost.units * (piece.kg.units * piece.price_per_kg.units)
-    < (share.units + 1) * total_value(pieces)
+// Whether the cost is shared in proportion to weight times price, as README.md describes.
+pub spec fn Costing.is_fair(self) -> Bool {
+  cents = @shares.map(share => share.units)
+  values = @pieces.map(piece => piece.kg.units * piece.price_per_kg.units)
+  apportion.is_within_a_cent(cents, @cost.units, values)
+    and apportion.favors_the_neediest(cents, @cost.units, values)
 }
 
 // Each share is rounded down to a cent. The cents that are left go one each to the pieces that lost
@@ -50,15 +48,13 @@ pub fn divide(carcass_kg: Weight, cost: Cost, pieces: [Piece], waste_kg: WasteWe
       and result.waste_kg == waste_kg
   }
 
-  claim if succeeds {
-    every i in 0..pieces.size { is_within_a_cent(result.shares[i], cost, pieces[i], pieces) }
-  }
+  claim if succeeds { result.is_fair() }
 
   total = pieces.sum(piece => Kg(piece.kg)) + waste_kg
   if total != carcass_kg { fail Refusal.weights_differ(total) }
   if pieces.is_empty() { fail Refusal.nothing_salable }
 
-  shares = Money(cost).split_by_weights(pieces.map(piece => piece.value()))
-    else panic("every piece has a weight and a price")
+  cents = apportion.by_value(cost.units, pieces.map(piece => piece.value()))
+  shares = cents.map(share => Money.units(share))
   Costing { carcass_kg, cost, pieces, shares, waste_kg }
 }

@@ -100,6 +100,15 @@ pub State is saved_state.Stored {
     kept_start = tx.keeps_rule("a new breakdown matches its carcass and the prices", starts_right)
     proved require kept_start
 
+    // Only proofs can ask this, so it isn't tested as a change is saved.
+    if not tx.skips_proof {
+      proved require every id: Text {
+        if before.breakdowns.row(id) is none and breakdowns.row(id) is some(new) {
+          new.costing.is_fair()
+        }
+      }
+    }
+
     breakdowns_stay = breakdowns.all_changes(before.breakdowns, (_, was, now) => {
       earlier = was else return true
       now is some(later)
