@@ -1,6 +1,5 @@
 // Who may do what. All staff may read the whole book.
 import error
-import server/http
 import server/members
 import server/saved_state { Tx }
 import ./breakdown { Breakdown }
@@ -18,10 +17,20 @@ pub fn check_manager(tx: Tx) {
   if tx.role < Role.manager.rank { fail error.forbidden("only a manager can do this") }
 }
 
-// A manager who could add accounts could approve their own breakdown from a second one.
-pub fn check_owner(caller: http.Staff<Text>) {
-  if caller.role < Role.owner.rank { fail error.forbidden("only the owner can manage staff") }
+// A manager who could add accounts could approve their own breakdown from a second one. The claims
+// in main.stet make each change to staff call this first.
+pub fn check_owner(tx: Tx) {
+  claim succeeds == (tx.role >= Role.owner.rank)
+
+  check_owner_rank(tx.role)
 }
+
+// A route calls this before it hashes a password, so that only the owner can set off that work.
+pub fn check_owner_rank(rank: Int) {
+  if rank < Role.owner.rank { fail error.forbidden("only the owner can manage staff") }
+}
+
+pub spec fn is_below_owner(rank: Int) -> Bool { rank < Role.owner.rank }
 
 pub fn check_may_approve(tx: Tx, entry: Breakdown) {
   claim succeeds == (tx.role >= Role.manager.rank and tx.user_id != entry.submitted.by)

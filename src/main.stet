@@ -8,8 +8,10 @@
 // - A carcass's cost is counted twice. `State.rules` refuses that.
 // - Someone who isn't a manager changes a price or a carcass. `State.rules` refuses that.
 // - An entry is edited or erased, as by a later price. `State.rules` refuses that.
-// - A stranger reads the book. Every route but /login and /healthz takes a signed-in caller, and
-//   only the owner adds staff. main.tests tries each route.
+// - A manager approves their own work from a second account. The claims below leave accounts to the
+//   owner.
+// - A stranger reads the book. Every route but /login and /healthz takes a signed-in caller.
+//   main.tests tries each route.
 
 import cores
 import settings
@@ -25,6 +27,21 @@ import ./carcasses
 import ./prices
 import ./staff
 import ./state { database }
+
+// Only the owner manages staff, and no route makes a second owner. package.stet rules out the
+// library's other ways to change an account.
+claim before members.add_account inside saved_state.Database.write { is_by_owner() }
+claim before members.set_password inside saved_state.Database.write { is_by_owner() }
+claim before members.disable inside saved_state.Database.write { is_by_owner() }
+claim before members.enable inside saved_state.Database.write { is_by_owner() }
+
+claim before members.set_role(_, _, rank, _, _) inside saved_state.Database.write {
+  is_by_owner() and access.is_below_owner(rank)
+}
+
+claim never uses members.add_admin_from_env except [add_owner]
+
+spec fn is_by_owner() -> Bool { access.check_owner returned _ }
 
 fn add_routes(edit router: http.Router<Text>) {
   staff.add_routes(edit router)

@@ -67,9 +67,10 @@ table Job | rank: Int {
 data NewStaff is Json { name: Text, password: Text, role: Job }
 
 fn add(caller: Staff<Text>, request: Request, new: NewStaff) -> Response {
-  access.check_owner(caller)
+  access.check_owner_rank(caller.role)
   hash = members.hash_password(new.password, database)
   database.write(request, caller, (_, tx) => {
+    access.check_owner(tx)
     id = members.add_account(edit tx, new.name, hash, database).id
     members.set_role(edit tx, id, new.role.rank, members.as_staff(caller), database)
     Created(view(error.found(tx.members.get(id)))).respond()
@@ -79,8 +80,8 @@ fn add(caller: Staff<Text>, request: Request, new: NewStaff) -> Response {
 data StaffChange is Json { role: Job?, disabled: Bool? }
 
 fn change(caller: Staff<Text>, request: Request, id: Str, wanted: StaffChange) -> Response {
-  access.check_owner(caller)
   database.write(request, caller, (_, tx) => {
+    access.check_owner(tx)
     permission = members.as_staff(caller)
     if wanted.role is some(role) {
       members.set_role(edit tx, id, role.rank, permission, database)
@@ -99,9 +100,10 @@ fn change(caller: Staff<Text>, request: Request, id: Str, wanted: StaffChange) -
 data NewPassword is Json { password: Text }
 
 fn reset_password(caller: Staff<Text>, request: Request, id: Str, new: NewPassword) -> Response {
-  access.check_owner(caller)
+  access.check_owner_rank(caller.role)
   hash = members.hash_password(new.password, database)
   database.write(request, caller, (_, tx) => {
+    access.check_owner(tx)
     members.set_password(edit tx, id, hash, members.as_staff(caller), database)
     http.empty(204)
   })

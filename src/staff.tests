@@ -23,6 +23,29 @@ test "only the owner adds or changes staff" {
   })
 }
 
+test "a manager who's refused has changed nobody, and not even the owner makes a second owner" {
+  with_server(() => {
+    olga = signed_in("olga")
+    (mia, mia_id) = hire(olga, "mia", "manager")
+    ((bo, bo_id), (_, gone_id)) = (hire(olga, "bo", "butcher"), hire(olga, "gone", "butcher"))
+    expect olga.patch("/staff/{gone_id}", `{"disabled":true}`).status() == 200
+    before = olga.get("/staff").body
+
+    for id in [mia_id, bo_id, gone_id, "nobody"] {
+      for change in [`{"role":"manager"}`, `{"disabled":true}`, `{"disabled":false}`, `{}`] {
+        expect mia.patch("/staff/{id}", change).text_at("message")
+          == "only the owner can manage staff"
+      }
+
+      expect mia.put("/staff/{id}/password", `{"password":"taken over"}`).status() == 403
+    }
+
+    expect olga.patch("/staff/{mia_id}", `{"role":"owner"}`).status() == 400
+    expect bo.get("/staff").body == before
+    expect try_log_in("bo", "taken over").status() == 401
+  })
+}
+
 test "a new role applies at once, and someone who's disabled is shut out" {
   with_server(() => {
     olga = signed_in("olga")
