@@ -10,8 +10,8 @@
 // - An entry is edited or erased, as by a later price. `State.rules` refuses that.
 // - A manager approves their own work from a second account. The claims below leave accounts to the
 //   owner.
-// - A stranger reads the book. Every route but /login and /healthz takes a signed-in caller.
-//   main.tests tries each route.
+// - A stranger reads the book. A claim below says that every route but /login and /healthz takes a
+//   signed-in caller, and main.tests tries each one.
 
 import cores
 import settings
@@ -27,6 +27,11 @@ import ./carcasses
 import ./prices
 import ./staff
 import ./state { database }
+
+// Only staff see the book.
+claim before http.Router.adds(_, route, _) {
+  route.entry is :credential | :staff or route.text == "POST /login" or route.text == "GET /healthz"
+}
 
 // Only the owner manages staff, and no route makes a second owner. package.stet rules out the
 // library's other ways to change an account.
