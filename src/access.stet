@@ -14,6 +14,8 @@ pub table Role | rank: Int {
 // A manager's routes take a `Staff` caller, which turns a butcher away before the body is read.
 // They call this in their change too, since that's where the proofs of `State.rules` can see it.
 pub fn check_manager(tx: Tx) {
+  claim succeeds == (tx.role >= Role.manager.rank)
+
   if tx.role < Role.manager.rank { fail error.forbidden("only a manager can do this") }
 }
 
@@ -44,6 +46,9 @@ pub fn check_may_approve(tx: Tx, entry: Breakdown) {
 // If its author could void an open breakdown, they could send kinder weights in its place, and no
 // second person would ever look at the loss.
 pub fn check_may_void(tx: Tx, entry: Breakdown) {
+  spec is_own_open = entry.status() is :open and tx.user_id == entry.submitted.by
+  claim succeeds == (tx.role >= Role.manager.rank and not is_own_open)
+
   check_manager(tx)
   if entry.status() is :open and tx.user_id == entry.submitted.by {
     fail error.forbidden("another manager has to void your open breakdown", code: "own_breakdown")

@@ -2,6 +2,7 @@
 import error
 import json { Json }
 import server/http { Created, Reply, Request, Response, SignedIn, Staff }
+import server/saved_state { Tx }
 import server/store
 import server/verbs { Verbs }
 import ./access
@@ -32,12 +33,19 @@ data Weighed { product: ProductCode, kg: Weight }
 type WeighedPieces = List<Weighed> where it.size <= 1_000, "can have at most 1,000 pieces"
 data NewBreakdown is Json { pieces: WeighedPieces, waste_kg: WasteWeight }
 
-fn at_current_prices(state: State, weighed: [Weighed]) -> List<Piece> {
-  claim if succeeds {
-    result.size == weighed.size and every i in 0..weighed.size {
-      result[i].product == weighed[i].product and result[i].kg == weighed[i].kg
-    }
+spec fn are_priced(state: State, weighed: [Weighed]) -> Bool {
+  every line in weighed { state.prices.row(line.product) is not none }
+}
+
+spec fn are_as_weighed(pieces: [Piece], weighed: [Weighed]) -> Bool {
+  pieces.size == weighed.size and every i in 0..weighed.size {
+    pieces[i].product == weighed[i].product and pieces[i].kg == weighed[i].kg
   }
+}
+
+fn at_current_prices(state: State, weighed: [Weighed]) -> List<Piece> {
+  claim succeeds == are_priced(state, weighed)
+  claim if succeeds { are_as_weighed(result, weighed) }
 
   var pieces = List<Piece>()
   for at, line in weighed {
@@ -72,16 +80,33 @@ fn work_out_costs(state: State, carcass: Carcass, new: NewBreakdown) -> Costing 
   }
 }
 
+fn new_entry(state: State, tx: Tx, carcass_id: Str, new: NewBreakdown) -> Breakdown {
+  // A server that refused everything would keep `State.rules`, so this says what's accepted.
+  spec grams = new.pieces.sum(line => line.kg.units) + new.waste_kg.units
+  claim succeeds
+    == (state.is_uncut(carcass_id)
+      and state.carcasses.row(carcass_id)?.kg.units == grams
+      and new.pieces.size > 0
+      and are_priced(state, new.pieces))
+
+  claim if succeeds {
+    result.carcass_id == carcass_id
+      and are_as_weighed(result.costing.pieces, new.pieces)
+      and result.costing.waste_kg == new.waste_kg
+  }
+
+  carcass = state.uncut_carcass(carcass_id)
+  Breakdown {
+    carcass_id,
+    costing: work_out_costs(state, carcass, new),
+    max_waste_percent: carcass.max_waste_percent,
+    submitted: stamp.of(tx),
+  }
+}
+
 fn submit(caller: SignedIn<Text>, request: Request, id: Str, new: NewBreakdown) -> Response {
   database.write(request, caller, (state, tx) => {
-    carcass = state.uncut_carcass(id)
-    entry = Breakdown {
-      carcass_id: id,
-      costing: work_out_costs(state, carcass, new),
-      max_waste_percent: carcass.max_waste_percent,
-      submitted: stamp.of(tx),
-    }
-
+    entry = new_entry(state, tx, id, new)
     new_id = tx.new_id()
     state.breakdowns.insert(new_id, entry)
     Created(breakdown_view.of(new_id, entry)).respond()

@@ -17,7 +17,10 @@ pub data BreakdownIndexes {
 pub BreakdownIndexes is store.Indexes<Text, Breakdown> {
   fn add_keys(edit self, _id: Text, entry: Breakdown) {
     // The rules and the routes both trust this index, so only this claim would notice a slip in it.
-    claim if entry.voided is none { @standing.has(entry.carcass_id) }
+    claim every key: Text {
+      @standing.has(key)
+        == ((old @standing).has(key) or key == entry.carcass_id and entry.voided is none)
+    }
 
     @carcass.add(entry.carcass_id)
     @status.add(entry.status().name)
@@ -38,8 +41,20 @@ pub fn State.breakdown_of(self, carcass_id: Str) -> Text? {
   @breakdowns.find(it => it.standing, carcass_id).map(((id, _)) => id)
 }
 
+// Whether the carcass is in the book and isn't void, and any breakdowns that it has are void.
+pub spec fn State.is_uncut(self, carcass_id: Str) -> Bool {
+  @carcasses.row(carcass_id) is some(carcass) and carcass.voided is none and every id: Text {
+    if @breakdowns.row(id) is some(entry) and entry.carcass_id == carcass_id {
+      entry.voided is not none
+    }
+  }
+}
+
 // Returns a carcass that can still be cut or voided, or fails with the reason why it can't.
 pub fn State.uncut_carcass(self, id: Str) -> Carcass {
+  claim succeeds == @is_uncut(id)
+  claim if succeeds { @carcasses.row(id) == result }
+
   carcass = error.found(@carcasses.get(id))
   if carcass.voided is not none { fail error.conflict("this carcass is void", code: "void") }
   if @breakdowns.count_by(it => it.standing, id) > 0 {
