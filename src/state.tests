@@ -22,6 +22,7 @@ test "only a manager changes prices" {
 }
 
 fn by(who: Str) -> Stamp { Stamp { by: who, at: noon } }
+fn backdated(who: Str) -> Stamp { Stamp { by: who, at: noon - 1h } }
 
 fn beef() -> Carcass {
   Carcass { label: "Beef", kg: 100, cost: 500, max_waste_percent: 30, entered: by("mia") }
@@ -35,6 +36,16 @@ fn stocked() -> State {
   state
 }
 
+test "a butcher can't edit or remove a price either" {
+  expect broken_rule(stocked(), "bo", :butcher, state => {
+    if each(true, false) {
+      state.prices.remove("chuck")
+    } else {
+      state.prices.put("chuck", Price { kind: :trim, per_kg: 10 })
+    }
+  }) == "only a manager changes prices"
+}
+
 test "only a manager enters a carcass, in their own name" {
   expect broken_rule(State {}, "mia", :manager, state => state.carcasses.put("c", beef())) is none
   expect broken_rule(State {}, "mia", :butcher, state => state.carcasses.put("c", beef()))
@@ -45,9 +56,14 @@ test "only a manager enters a carcass, in their own name" {
 
 test "a carcass stays as it was entered" {
   expect broken_rule(stocked(), "mia", :manager, state => {
-    match each(0..3) {
+    match each(0..8) {
       0 => state.carcasses.remove("c")
       1 => state.carcasses.put("c", Carcass { ..beef(), cost: 400 })
+      2 => state.carcasses.put("c", Carcass { ..beef(), kg: 90 })
+      3 => state.carcasses.put("c", Carcass { ..beef(), label: "Lamb" })
+      4 => state.carcasses.put("c", Carcass { ..beef(), entered: by("max") })
+      5 => state.carcasses.put("new", Carcass { ..beef(), entered: backdated("mia") })
+      6 => state.carcasses.put("new", Carcass { ..beef(), voided: mark("mia") })
       else => state.carcasses.put("c", Carcass { ..beef(), max_waste_percent: 90 })
     }
   }) == "a carcass stays as it was entered"
@@ -58,6 +74,13 @@ fn wasteful(kg: Weight = 100, cost: Cost = 500, price_per_kg: PricePerKg = 10) -
   pieces = [Piece { product: "chuck", kind: :cut, kg: 60, price_per_kg }]
   figures = costing.divide(kg, cost, pieces, kg - 60) catch _ { panic("the weights add up") }
   Breakdown { carcass_id: "c", costing: figures, max_waste_percent: 30, submitted: by("bo") }
+}
+
+// The same, with only the first of its two pieces sure to match the price list.
+fn ending_with(piece: Piece) -> Breakdown {
+  pieces = [Piece { product: "chuck", kind: :cut, kg: 30, price_per_kg: 10 }, piece]
+  figures = costing.divide(100, 500, pieces, 40) catch _ { panic("the weights add up") }
+  Breakdown { ..wasteful(), costing: figures }
 }
 
 // `stocked`, with this as the breakdown "b".
@@ -77,6 +100,9 @@ test "a new breakdown matches its carcass and the prices" {
     Breakdown { ..wasteful(), carcass_id: "missing" },
     Breakdown { ..wasteful(), max_waste_percent: 40 },
     Breakdown { ..wasteful(), submitted: by("bea") },
+    Breakdown { ..wasteful(), submitted: backdated("bo") },
+    ending_with(Piece { product: "chuck", kind: :trim, kg: 30, price_per_kg: 10 }),
+    ending_with(Piece { product: "unlisted", kind: :cut, kg: 30, price_per_kg: 10 }),
   ]
 
   for entry in bad {
@@ -87,10 +113,11 @@ test "a new breakdown matches its carcass and the prices" {
 
 test "a breakdown stays as it was submitted" {
   expect broken_rule(holding(wasteful()), "mia", :manager, state => {
-    match each(0..4) {
+    match each(0..5) {
       0 => state.breakdowns.remove("b")
       1 => state.breakdowns.put("b", wasteful(price_per_kg: 11))
       2 => state.breakdowns.put("b", Breakdown { ..wasteful(), max_waste_percent: 40 })
+      3 => state.breakdowns.put("b", Breakdown { ..wasteful(), carcass_id: "another" })
       else => state.breakdowns.put("b", Breakdown { ..wasteful(), submitted: by("mia") })
     }
   }) == "a breakdown stays as it was submitted"
@@ -103,6 +130,12 @@ test "a carcass's cost is counted once" {
     :butcher,
     state => state.breakdowns.put("b2", wasteful()),
   ) == "a carcass's cost is counted once"
+  expect broken_rule(
+    holding(voided_by("mia")),
+    "bo",
+    :butcher,
+    state => state.breakdowns.put("b2", wasteful()),
+  ) is none
 }
 
 fn approved_by(who: Str) -> Breakdown { Breakdown { ..wasteful(), approved: by(who) } }
@@ -123,6 +156,16 @@ test "only another manager approves, once" {
   expect rule_against(stocked(), "bo", :butcher, approved_by("mia")) == rule
   expect rule_against(closed, "max", :manager, approved_by("max")) == rule
   expect rule_against(closed, "mia", :manager, wasteful()) == rule
+
+  earlier = Breakdown { ..wasteful(), approved: backdated("mia") }
+  expect rule_against(waiting, "mia", :manager, earlier) == rule
+
+  // There's nothing to approve if it's void, or within its limit.
+  lean = Breakdown { ..wasteful(), max_waste_percent: 40 }
+  for entry in [voided_by("max"), lean] {
+    approved = Breakdown { ..entry, approved: by("mia") }
+    expect rule_against(holding(entry), "mia", :manager, approved) == rule
+  }
 }
 
 fn mark(who: Str) -> Voiding { Voiding { stamp: by(who), reason: "a mistake" } }
@@ -139,6 +182,11 @@ test "a manager voids for good, but not their own open breakdown" {
   expect rule_against(stocked(), "bo", :manager, voided_by("bo")) == rule
   expect rule_against(gone, "max", :manager, voided_by("max")) == rule
   expect rule_against(gone, "mia", :manager, wasteful()) == rule
+
+  earlier = Breakdown { ..wasteful(), voided: Voiding { ..mark("mia"), stamp: backdated("mia") } }
+  expect rule_against(waiting, "mia", :manager, earlier) == rule
+  reworded = Breakdown { ..wasteful(), voided: Voiding { ..mark("mia"), reason: "spoiled" } }
+  expect rule_against(gone, "mia", :manager, reworded) == rule
 }
 
 test "only an uncut carcass is voided, and for good" {
@@ -156,6 +204,10 @@ test "only an uncut carcass is voided, and for good" {
   ) == rule
   expect broken_rule(stocked(), "max", :manager, state => state.carcasses.put("c", struck)) == rule
   expect broken_rule(gone, "mia", :manager, state => state.carcasses.put("c", beef())) == rule
+  reworded = Carcass { ..beef(), voided: Voiding { ..mark("mia"), reason: "spoiled" } }
+  expect broken_rule(gone, "mia", :manager, state => state.carcasses.put("c", reworded)) == rule
+  expect broken_rule(stocked(), "mia", :butcher, state => state.carcasses.put("c", struck))
+    == "only a manager changes carcasses"
   expect rule_against(gone, "bo", :butcher, wasteful())
     == "a new breakdown matches its carcass and the prices"
 }
