@@ -1,0 +1,188 @@
+// Runs generated requests on the server and on a plain model of NOTES.md's rules. The proofs say
+// what can't be saved, and this checks that everything else is, and reads back in every list.
+import server/scenarios { Reply, TestClient, kill, start }
+import ./shop { Shop, at_limit, cut_up, over_limit, set_price, sign_off, strike_out, with_shop }
+
+with scenarios
+
+type Person = olga | mia | bo
+
+// How far back from the newest entry to look. It's small, so that steps often meet on one entry.
+type Back = Int where 0 <= it <= 1
+
+type WholePrice = Int where 1 <= it <= 99
+
+type Action =
+  | price_ribeye(WholePrice)
+  | buy
+  | cut(Back, is_wasteful: Bool)
+  | approve(Back)
+  | void(Back)
+  | void_carcass(Back)
+  | switch_role(Person)
+
+type Step = act(Person, Action) | crash
+type Steps = List<Step> where it.size <= 16
+
+data Bought { id: Text, is_void: Bool = false }
+
+data Entry {
+  id: Text,
+  carcass_id: Text,
+  author: Person,
+  is_wasteful: Bool,
+  ribeye_per_kg: Int,
+  approver: Person? = none,
+  voider: Person? = none,
+}
+
+fn Entry.status(self) -> Str {
+  if @voider is not none { return "void" }
+  if @is_wasteful and @approver is none { "open" } else { "closed" }
+}
+
+// Carcasses and entries are newest first. `ids` and `is_manager` are by Person.
+data Book {
+  ids: List<Text>,
+  is_manager: List<Bool> = [true, true, false],
+  ribeye_per_kg: Int = 30,
+  carcasses: List<Bought> = [],
+  entries: List<Entry> = [],
+}
+
+fn Book.standing(self, carcass_id: Str) -> Text? {
+  @entries.first_where(it => it.carcass_id == carcass_id and it.voider is none).map(it => it.id)
+}
+
+// Expects the status that the model predicts, and returns whether the request was carried out.
+fn is_done(reply: Reply, is_allowed: Bool, is_possible: Bool = true) -> Bool {
+  if is_allowed and is_possible {
+    expect reply.status() is 200 | 201
+  } else {
+    expect reply.status() == if is_allowed { 409 } else { 403 }
+  }
+
+  is_allowed and is_possible
+}
+
+fn Book.act(edit self, who: Person, client: TestClient, action: Action) {
+  is_manager = @is_manager[Int(who)]
+  match action {
+    :price_ribeye(per_kg) => if is_done(
+      set_price(client, "ribeye", "cut", "{per_kg}"),
+      is_manager,
+    ) {
+      @ribeye_per_kg = per_kg
+    }
+    :buy => {
+      reply = client.post("/carcasses", shop.side_of_beef)
+      if is_done(reply, is_manager) { @carcasses.insert(0, Bought { id: reply.text_at("id") }) }
+    }
+    :cut(back, is_wasteful) => {
+      carcass = @carcasses[back]
+      reply = cut_up(client, carcass.id, if is_wasteful { over_limit } else { at_limit })
+      if is_done(reply, true, not carcass.is_void and @standing(carcass.id) is none) {
+        @entries.insert(0, Entry {
+          id: reply.text_at("id"),
+          carcass_id: carcass.id,
+          author: who,
+          is_wasteful,
+          ribeye_per_kg: @ribeye_per_kg,
+        })
+      }
+    }
+    :approve(back) => {
+      entry = @entries[back]
+      reply = sign_off(client, entry.id)
+      if is_done(reply, is_manager and who != entry.author, entry.status() == "open") {
+        @entries[back].approver = who
+      }
+    }
+    :void(back) => {
+      entry = @entries[back]
+      is_own_open = who == entry.author and entry.status() == "open"
+      reply = strike_out(client, "/breakdowns/{entry.id}")
+      if is_done(reply, is_manager and not is_own_open, entry.voider is none) {
+        @entries[back].voider = who
+      }
+    }
+    :void_carcass(back) => {
+      carcass = @carcasses[back]
+      reply = strike_out(client, "/carcasses/{carcass.id}")
+      if is_done(reply, is_manager, not carcass.is_void and @standing(carcass.id) is none) {
+        @carcasses[back].is_void = true
+      }
+    }
+    :switch_role(person) => {
+      role = if @is_manager[Int(person)] { "butcher" } else { "manager" }
+      reply = client.patch("/staff/{@ids[Int(person)]}", "\{\"role\":\"{role}\"}")
+      if is_done(reply, who is :olga and person is not :olga) {
+        @is_manager[Int(person)] = role == "manager"
+      }
+    }
+  }
+}
+
+// Returns the text at `path`, or none if `holder` is null.
+fn optional_text(reply: Reply, holder: Str, field: Str = "") -> Text? {
+  if reply.json_at(holder) == "null" { none } else { reply.text_at("{holder}{field}") }
+}
+
+fn Book.expect_listed(self, reply: Reply, entries: [Entry]) {
+  expect reply.int_at("breakdowns.size") == entries.size
+  for i, entry in entries {
+    at = "breakdowns.{i}"
+    expect reply.text_at("{at}.id") == entry.id and reply.text_at("{at}.status") == entry.status()
+    expect reply.text_at("{at}.carcass_id") == entry.carcass_id
+    expect reply.json_at("{at}.pieces.0.price_per_kg") == "{entry.ribeye_per_kg}.00"
+    expect reply.text_at("{at}.submitted.by") == @ids[Int(entry.author)]
+    expect optional_text(reply, "{at}.approved", ".by") == entry.approver.map(it => @ids[Int(it)])
+    expect optional_text(reply, "{at}.voided", ".by") == entry.voider.map(it => @ids[Int(it)])
+  }
+}
+
+fn Book.expect_shown_to(self, reader: TestClient) {
+  @expect_listed(reader.get("/breakdowns"), @entries)
+  for status in ["open", "closed", "void"] {
+    wanted = @entries.filter(entry => entry.status() == status)
+    @expect_listed(reader.get("/breakdowns?status={status}"), wanted)
+  }
+
+  listed = reader.get("/carcasses")
+  expect listed.int_at("carcasses.size") == @carcasses.size
+  for i, carcass in @carcasses {
+    expect listed.text_at("carcasses.{i}.id") == carcass.id
+    expect (listed.json_at("carcasses.{i}.voided") != "null") == carcass.is_void
+    expect optional_text(listed, "carcasses.{i}.breakdown_id") == @standing(carcass.id)
+    history = @entries.filter(entry => entry.carcass_id == carcass.id)
+    @expect_listed(reader.get("/carcasses/{carcass.id}/breakdowns"), history)
+  }
+}
+
+// Two open breakdowns and an uncut carcass, so that every action has something to act on.
+const opening: List<Step> = [
+  :act(:mia, :buy),
+  :act(:bo, :cut(0, true)),
+  :act(:mia, :buy),
+  :act(:mia, :cut(0, true)),
+  :act(:mia, :buy),
+]
+
+test "the server agrees with a plain model of the book" (steps: Steps) {
+  set_time_limit(5m)
+  with_shop(shop => {
+    clients = [shop.olga, shop.mia, shop.bo]
+    var book = Book { ids: Person.all.map(person => shop.id_of(person.name)) }
+    for step in opening + steps {
+      match step {
+        :act(who, action) => book.act(who, clients[Int(who)], action)
+        :crash => {
+          kill()
+          start([])
+        }
+      }
+    }
+
+    book.expect_shown_to(shop.bea)
+  })
+}
