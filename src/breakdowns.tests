@@ -137,6 +137,62 @@ test "when two managers approve at once, only one is recorded" {
   })
 }
 
+test "when a breakdown is approved and voided at once, it ends up void" {
+  with_shop(shop => {
+    id = cut_up(shop.bo, shop.buy(), over_limit).text_at("id")
+    path = "/breakdowns/{id}"
+    statuses = simulate(only: [], () => tasks.map_index(2, i => {
+      if i == 0 { sign_off(shop.mia, id).status() } else { strike_out(shop.max, path).status() }
+    }))
+
+    kept = shop.bo.get(path)
+    expect kept.text_at("status") == "void"
+    expect statuses == if kept.json_at("approved") == "null" { [409, 200] } else { [200, 200] }
+  })
+}
+
+test "a breakdown that races a price change is costed wholly at one price" {
+  with_shop(shop => {
+    id = shop.buy()
+    two_ribeyes = at_limit.replace("chuck", "ribeye")
+    replies = simulate(only: [], () => tasks.map_index(2, i => {
+      if i == 0 {
+        cut_up(shop.bo, id, two_ribeyes)
+      } else {
+        set_price(shop.mia, "ribeye", "cut", "8")
+      }
+    }))
+
+    booked = replies[0]
+    costs = [0, 1, 2].map(i => booked.json_at("pieces.{i}.cost"))
+    expect costs
+      == if booked.json_at("pieces.0.price_per_kg") == "30.00" {
+        ["93.75", "375.00", "31.25"]
+      } else {
+        ["80.00", "320.00", "100.00"]
+      }
+
+    expect replies[1].status() == 200
+    expect shop.bo.get("/breakdowns/{booked.text_at("id")}").body == booked.body
+  })
+}
+
+test "a manager who's demoted while approving closes it only if they're told so" {
+  with_shop(shop => {
+    (id, mia_id) = (cut_up(shop.bo, shop.buy(), over_limit).text_at("id"), shop.id_of("mia"))
+    replies = simulate(only: [], () => tasks.map_index(2, i => {
+      if i == 0 {
+        sign_off(shop.mia, id)
+      } else {
+        shop.olga.patch("/staff/{mia_id}", `{"role":"butcher"}`)
+      }
+    }))
+
+    is_closed = shop.bo.get("/breakdowns/{id}").text_at("status") == "closed"
+    expect replies.map(reply => reply.status()) == if is_closed { [200, 200] } else { [403, 200] }
+  })
+}
+
 test "a mistake is voided and submitted again, and both stay in the book" {
   with_shop(shop => {
     carcass_id = shop.buy()

@@ -1,4 +1,4 @@
-import server/scenarios { anonymous }
+import server/scenarios { anonymous, kill, start }
 import ./shop { hire, set_price, signed_in, try_hire, try_log_in, with_server }
 
 with scenarios
@@ -71,6 +71,20 @@ test "the owner can't lock themselves out" {
     id = olga.get("/staff").text_at("staff.0.id")
     expect olga.patch("/staff/{id}", `{"disabled":true}`).status() == 403
     expect olga.patch("/staff/{id}", `{"role":"butcher"}`).status() == 403
+  })
+}
+
+test "a restart under a new OWNER_NAME adds an owner, but never promotes or resets anyone" {
+  with_server(() => {
+    _ = hire(signed_in("olga"), "mia", "manager")
+    for name in ["olga", "mia", "otto"] {
+      kill()
+      start(["OWNER_NAME={name}", "OWNER_PASSWORD=otto password"])
+    }
+
+    staff = signed_in("otto").get("/staff")
+    expect [0, 1, 2].map(i => staff.text_at("staff.{i}.role")) == ["owner", "manager", "owner"]
+    expect try_log_in(each("olga", "mia"), "otto password").status() == 401
   })
 }
 
