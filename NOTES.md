@@ -14,23 +14,30 @@
   manager voids the carcass with the reason, and no second manager is asked.
 - **Who adds staff?** Only the owner, since a manager who could add accounts could approve their own
   work. "Another manager" means another account, so the owner is trusted not to use a second one.
+- **What if the owner's password is lost or stolen?** Starting the server with a new `OWNER_NAME` and
+  `OWNER_PASSWORD` adds another owner. The first stays an owner, and neither can disable the other or
+  reset their password, so nothing yet shuts out a thief who has changed it.
 
 ## What must always hold
 1. Cuts, trim and waste add up to the carcass's weight, to the gram.
 2. The pieces' costs add up to what we paid, to the cent, and each is less than a cent from its
-   exact share by weight times selling price.
+   exact share by weight times selling price. Leftover cents go where README.md says.
 3. A breakdown with too much waste stays open until a manager other than its author approves it, or
    turns it down by voiding it.
 4. A price change never alters a breakdown that's in the book.
 5. No carcass's cost is counted twice: it has at most one breakdown that isn't void.
 6. Nothing is erased from the book. A mistake is voided, with who did it, when and why.
 7. Only staff see the book, and only managers enter carcasses and set prices.
+8. Only an owner adds staff, changes a role, disables or enables someone, or resets a password. No
+   request makes another owner.
+9. What's shown is what's in the book, and the yield is the cuts' and trim's share of the carcass.
 
 ## Other rules
 - One server keeps one shop's book, in one currency.
 - Trim is salable: it has a price, counts toward the yield and carries its share of the cost.
 - Waste exactly at the limit is accepted. The exact weights decide, and not the rounded percentage.
 - Yield, sale value and cost per kg are shown rounded half up. The waste shown is 100% less the yield.
+- The most waste that's accepted is shown rounded down to a gram.
 - Every piece needs a listed price of at least 0.01 per kg. What's given away is entered as waste.
 - A product may be on several lines of a breakdown, and each line is costed by itself.
 - A product's code is 1 to 64 lower-case letters, digits or hyphens. Carcass labels may repeat.

@@ -63,10 +63,11 @@ to the pieces that lost the most by that, and to the earlier in the list if two 
 submitted again. For a wrong carcass, void its breakdown and then the carcass, and enter it again.
 
 ## What's proved
-For every input, and for every route:
+**Of the book,** for every input and every route, including any that's added later:
 - A breakdown's pieces and waste add up to its carcass's weight, and the pieces' costs to its cost.
+  No piece's cost is negative.
 - Each piece's cost is less than a cent from its exact share by weight times price, at the prices
-  listed when it was submitted. The division refuses only weights that don't add up, or no pieces.
+  listed when it was submitted, and the leftover cents go exactly where the rule above says.
 - A breakdown is open exactly when its waste is over the limit and it's neither approved nor void.
   Only a manager other than its author can approve or void an open one.
 - Carcasses and breakdowns are never removed or changed, by a later price or anything else, except
@@ -74,9 +75,37 @@ For every input, and for every route:
 - No change gives a carcass a second breakdown that isn't void.
 - Only a manager changes prices or carcasses.
 
-The proofs trust the server library's storage and sign-in. The rules on who may change what are also
-checked before each change is saved.
+**Of staff,** for every route too:
+- Only an owner adds staff, changes a role, disables or enables someone, or resets a password, and
+  no route gives anyone the owner's role. The compiler refuses the sign-in library's other ways to
+  add, edit or remove an account, apart from changing your own password.
+- Every route but `POST /login` and `GET /healthz` needs a signed-in caller.
 
-**Only tested:** which piece gets a leftover cent; the yield, the cut and trim totals, and the rounded
-figures for display; that routes save what was sent and refuse with the right error; lists; that only
-staff read the book and only the owner manages staff; simultaneous requests; and surviving crashes.
+**Of submitting a breakdown,** for every request that has been read: it's accepted exactly when its
+carcass isn't void and has no breakdown that counts, it has a piece, every product has a price and
+the weights add up. The entry then has the products and weights that were sent, in order.
+
+**Of how an entry is shown,** for every saved entry:
+- The yield is the cuts' and trim's share of the carcass, rounded half up, and the waste percentage
+  is 100 less that. Sale values and costs per kg are rounded half up too.
+- The cut and trim totals are exact, and with the waste they make up the carcass. `max_waste_kg` is
+  the most whole grams that are within the limit.
+- A breakdown's status, weights and costs, each piece's product, kind and price, and who submitted,
+  approved or voided it, when and why, are the saved ones. So are a carcass's own fields.
+
+**Where the proofs stop.** They trust the server library's storage, sign-in and JSON. The last two
+groups are about the functions that build an entry and a reply, so it's only tested that a route
+calls them with the right entry, and saves or sends their answer. Only showing a breakdown is proved
+never to panic. Nothing can show that two accounts are two people, and whoever starts the server can
+add an owner.
+
+**Also checked as the server runs.** Before each change is saved, it's checked against the rules on
+who may change the book and how, and against its carcass and the price list. A breakdown's totals are
+checked when it's read from the disk. Which piece gets which cents, and the rules on staff, have no
+such second check.
+
+**Only tested:** that prices, carcasses and reasons are saved as sent; that a manager's valid
+approval or voiding is saved; that routes refuse with the right error; lists, and a carcass's
+`breakdown_id`; that a new role, a new password or being disabled applies at once; that an owner
+can't be disabled or demoted; simultaneous requests; retries; and surviving crashes. src/model.tests
+compares the server with a plain model, and test/run.py sends it the largest breakdowns.

@@ -14,8 +14,8 @@ pub spec fn is_within_a_cent(shares: [Int], cents: Int, values: [Int]) -> Bool {
   }
 }
 
-// Whether each share that was rounded up would have lost more by rounding down than any that wasn't
-// has lost, or as much and is earlier in the list.
+// Whether the shares that were rounded up are those that rounding down would have hurt the most. Of
+// two that would have lost the same, the earlier comes first.
 pub spec fn favors_the_neediest(shares: [Int], cents: Int, values: [Int]) -> Bool {
   shares.size == values.size and every up in 0..values.size {
     every down in 0..values.size {
@@ -44,13 +44,14 @@ fn ranked(losses: [Int]) -> List<Int> {
   positions
 }
 
+// Rounds each share down, and gives the cents that are left to those that lost the most by that.
 pub fn by_value(cents: Cents, values: [Int]) -> List<Int> {
   proved require values.size > 0 and every value in values { value > 0 }
   claim result.sum() == cents
   claim is_within_a_cent(result, cents, values)
   claim favors_the_neediest(result, cents, values)
 
-  // The harm: the leftover cents make something cost more than another that's worth more.
+  // The harm: a share is negative, or a leftover cent makes the lesser of two values pay more.
   claim every share in result { 0 <= share <= cents }
   claim every a in 0..values.size {
     every b in 0..values.size {

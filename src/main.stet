@@ -3,6 +3,9 @@
 // What must never happen, and what stops it:
 // - Weights or cents don't add up. `Costing`'s claims rule that out, and `State.rules` ties each
 //   Costing to its carcass and to the price list.
+// - A cent goes to the wrong piece. `State.rules` has each route prove `Costing.is_fair`.
+// - A butcher is shown a wrong yield, cost or name. The claims of `breakdown_view.of` rule that
+//   out.
 // - Too much waste is closed without a second person. `Breakdown.status` is worked out from the
 //   waste and the approval, and `State.rules` says who may give one, or void an open breakdown.
 // - A carcass's cost is counted twice. `State.rules` refuses that.

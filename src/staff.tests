@@ -84,7 +84,12 @@ test "a restart under a new OWNER_NAME adds an owner, but never promotes or rese
 
     staff = signed_in("otto").get("/staff")
     expect [0, 1, 2].map(i => staff.text_at("staff.{i}.role")) == ["owner", "manager", "owner"]
-    expect try_log_in(each("olga", "mia"), "otto password").status() == 401
+    for name in ["olga", "mia"] { expect try_log_in(name, "otto password").status() == 401 }
+
+    // Owners are equals, so neither can shut the other out.
+    (otto, path) = (signed_in("otto"), "/staff/{staff.text_at("staff.0.id")}")
+    expect otto.patch(path, `{"disabled":true}`).status() == 403
+    expect otto.put("{path}/password", `{"password":"taken over"}`).status() == 403
   })
 }
 
