@@ -93,6 +93,24 @@ test "a restart under a new OWNER_NAME adds an owner, but never promotes or rese
   })
 }
 
+test "a new owner shuts out a thief who has changed the owner's password" {
+  with_server(() => {
+    stolen = signed_in("olga")
+    wanted = `{"password":"olga password","new_password":"known only to the thief"}`
+    thief = stolen.with_login(stolen.put("/me/password", wanted))
+
+    kill()
+    start(["OWNER_NAME=otto", "OWNER_PASSWORD=otto password"])
+    otto = signed_in("otto")
+    path = "/staff/{otto.get("/staff").text_at("staff.0.id")}/password"
+    expect otto.put(path, `{"password":"back with Olga"}`).status() == 204
+
+    expect set_price(thief, "ribeye", "cut", "1").status() == 401
+    expect try_log_in("olga", "known only to the thief").status() == 401
+    expect try_log_in("olga", "back with Olga").text_at("role") == "owner"
+  })
+}
+
 test "a token ends with a new password, a reset or a logout" {
   with_server(() => {
     olga = signed_in("olga")
