@@ -14,9 +14,8 @@
   manager voids the carcass with the reason, and no second manager is asked.
 - **Who adds staff?** Only the owner, since a manager who could add accounts could approve their own
   work. "Another manager" means another account, so the owner is trusted not to use a second one.
-- **What if the owner's password is lost or stolen?** Starting the server with a new `OWNER_NAME` and
-  `OWNER_PASSWORD` adds another owner. The first stays an owner, and neither can disable the other or
-  reset their password, so nothing yet shuts out a thief who has changed it.
+- **Are two owners equals?** No. The later one can disable, demote or reset the earlier, so that a
+  thief can be shut out. Partners who want to be equals would have to give that up.
 
 ## What must always hold
 1. Cuts, trim and waste add up to the carcass's weight, to the gram.
@@ -31,6 +30,8 @@
 8. Only an owner adds staff, changes a role, disables or enables someone, or resets a password. No
    request makes another owner.
 9. What's shown is what's in the book, and the yield is the cuts' and trim's share of the carcass.
+10. Whoever starts the server can take back the shop: an owner can be shut out by a later owner, and
+    by nobody else.
 
 ## Other rules
 - One server keeps one shop's book, in one currency.
@@ -43,7 +44,7 @@
 - A product's code is 1 to 64 lower-case letters, digits or hyphens. Carcass labels may repeat.
 - A corrected breakdown with too much waste needs its own approval.
 - An approval or a void mark stands after its manager is demoted or disabled.
-- Staff are disabled and never removed. The owner can't be disabled or demoted.
+- Staff are disabled and never removed. An owner can't disable or demote themselves.
 - Carcasses and breakdowns are listed newest first, and prices by code.
 - Limits: 10,000 kg and a cost of 0 to 1,000,000,000 for a carcass, 1,000,000 for a price per kg,
   1,000 pieces in a breakdown, 200 characters in a label and 1,000 in a reason.

@@ -62,6 +62,10 @@ to the pieces that lost the most by that, and to the earlier in the list if two 
 **Mistakes.** Entries aren't edited. A manager voids a wrong breakdown with a reason, and it's then
 submitted again. For a wrong carcass, void its breakdown and then the carcass, and enter it again.
 
+**If an owner's password is lost or stolen,** start the server with an `OWNER_NAME` that nobody has,
+and its `OWNER_PASSWORD`. That adds an owner who can disable, demote or reset any earlier one. After
+a theft, check `GET /staff` too, since the thief may have added people or reset their passwords.
+
 ## What's proved
 **Of the book,** for every input and every route, including any that's added later:
 - A breakdown's pieces and waste add up to its carcass's weight, and the pieces' costs to its cost.
@@ -106,6 +110,7 @@ such second check.
 
 **Only tested:** that prices, carcasses and reasons are saved as sent; that a manager's valid
 approval or voiding is saved; that routes refuse with the right error; lists, and a carcass's
-`breakdown_id`; that a new role, a new password or being disabled applies at once; that an owner
-can't be disabled or demoted; simultaneous requests; retries; and surviving crashes. src/model.tests
-compares the server with a plain model, and test/run.py sends it the largest breakdowns.
+`breakdown_id`; that a new role, a new password or being disabled applies at once; that only a
+later owner can shut out an owner; simultaneous requests; retries; and surviving crashes.
+src/model.tests compares the server with a plain model, and test/run.py sends it the largest
+breakdowns.

@@ -4,7 +4,8 @@ import server/members
 import server/saved_state { Tx }
 import ./breakdown { Breakdown }
 
-// `rank` is the role that server/members stores. A higher one includes those below it.
+// `rank` is the role that server/members stores. A higher one includes those below it. Owners
+// have `owner.rank` or more, as `next_owner_rank` explains.
 pub table Role | rank: Int {
   butcher      | 0
   manager      | 1
@@ -55,6 +56,17 @@ pub fn check_may_void(tx: Tx, entry: Breakdown) {
   }
 }
 
+// server/members only lets someone change an account of a lower rank. So a new owner ranks above
+// everyone, and can shut out a thief who has taken over an earlier owner's account.
+pub fn next_owner_rank(staff: [members.Member]) -> Int {
+  claim result >= Role.owner.rank
+  claim every member in staff { member.role < result }
+
+  var rank = Role.owner.rank
+  for member in staff { rank = max(rank, member.role + 1) }
+  rank
+}
+
 pub fn role_of(member: members.Member) -> Role {
-  Role.all.first_where(role => role.rank == member.role) else panic("only a Role's rank is stored")
+  Role.all.last_where(role => role.rank <= member.role) else panic("a rank is never negative")
 }

@@ -13,6 +13,7 @@
 // - An entry is edited or erased, as by a later price. `State.rules` refuses that.
 // - A manager approves their own work from a second account. The claims below leave accounts to the
 //   owner.
+// - A thief keeps a stolen owner's account. `access.next_owner_rank` puts a new owner above them.
 // - A stranger reads the book. A claim below says that every route but /login and /healthz takes a
 //   signed-in caller, and main.tests tries each one.
 
@@ -65,7 +66,8 @@ fn sign_in(request: http.SignInRequest) -> auth.SignIn<Text> {
 
 // Nobody can join by themselves, so a book with no owner could never be used.
 fn add_owner() {
-  members.add_admin_from_env("OWNER_NAME", "OWNER_PASSWORD", database, role: Role.owner.rank)
+  rank = access.next_owner_rank(database.members().list().items)
+  members.add_admin_from_env("OWNER_NAME", "OWNER_PASSWORD", database, role: rank)
   if database.members().list(limit: 1).items.is_empty() {
     fail settings.invalid("OWNER_NAME", "is needed on the first start, with OWNER_PASSWORD")
   }

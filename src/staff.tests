@@ -86,10 +86,11 @@ test "a restart under a new OWNER_NAME adds an owner, but never promotes or rese
     expect [0, 1, 2].map(i => staff.text_at("staff.{i}.role")) == ["owner", "manager", "owner"]
     for name in ["olga", "mia"] { expect try_log_in(name, "otto password").status() == 401 }
 
-    // Owners are equals, so neither can shut the other out.
-    (otto, path) = (signed_in("otto"), "/staff/{staff.text_at("staff.0.id")}")
-    expect otto.patch(path, `{"disabled":true}`).status() == 403
-    expect otto.put("{path}/password", `{"password":"taken over"}`).status() == 403
+    // The first owner still manages staff, but can't shut out the new one.
+    (olga, path) = (signed_in("olga"), "/staff/{staff.text_at("staff.2.id")}")
+    expect try_hire(olga, "bo", "butcher").status() == 201
+    expect olga.patch(path, `{"disabled":true}`).status() == 403
+    expect olga.put("{path}/password", `{"password":"taken over"}`).status() == 403
   })
 }
 
