@@ -21,8 +21,8 @@
 1. Cuts, trim and waste add up to the carcass's weight, to the gram.
 2. The pieces' costs add up to what we paid, to the cent, and each is less than a cent from its
    exact share by weight times selling price. Leftover cents go where README.md says.
-3. A breakdown with too much waste stays open until a manager other than its author approves it, or
-   turns it down by voiding it.
+3. Every breakdown names its author. One with too much waste stays open until a manager other than
+   its author approves it, or turns it down by voiding it.
 4. A price change never alters a breakdown that's in the book.
 5. No carcass's cost is counted twice: it has at most one breakdown that isn't void.
 6. Nothing is erased from the book. A mistake is voided, with who did it, when and why.

@@ -73,7 +73,7 @@ a theft, check `GET /staff` too, since the thief may have added people or reset 
 - Each piece's cost is less than a cent from its exact share by weight times price, at the prices
   listed when it was submitted, and the leftover cents go exactly where the rule above says.
 - A breakdown is open exactly when its waste is over the limit and it's neither approved nor void.
-  Only a manager other than its author can approve or void an open one.
+  It always names its author, and only a manager other than them can approve or void an open one.
 - Carcasses and breakdowns are never removed or changed, by a later price or anything else, except
   to add an approval or a void mark, which names who gave it and can't be taken off.
 - No change gives a carcass a second breakdown that isn't void.

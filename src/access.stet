@@ -12,6 +12,15 @@ pub table Role | rank: Int {
   owner        | 2
 }
 
+// A `SignedIn` caller always passes. This is for the proofs of `State.rules`, which can't see that.
+pub fn check_signed_in(tx: Tx) {
+  claim succeeds == (tx.user_id != "")
+
+  if tx.user_id == "" {
+    fail error.other("this change has to be made for its caller")
+  }
+}
+
 // A manager's routes take a `Staff` caller, which turns a butcher away before the body is read.
 // They call this in their change too, since that's where the proofs of `State.rules` can see it.
 pub fn check_manager(tx: Tx) {

@@ -106,6 +106,7 @@ fn new_entry(state: State, tx: Tx, carcass_id: Str, new: NewBreakdown) -> Breakd
 
 fn submit(caller: SignedIn<Text>, request: Request, id: Str, new: NewBreakdown) -> Response {
   database.write(request, caller, (state, tx) => {
+    access.check_signed_in(tx)
     entry = new_entry(state, tx, id, new)
     new_id = tx.new_id()
     state.breakdowns.insert(new_id, entry)

@@ -115,6 +115,11 @@ pub State is saved_state.Stored {
     kept_start = tx.keeps_rule("a new breakdown matches its carcass and the prices", starts_right)
     proved require kept_start
 
+    // A change that's made for nobody has "" as its user, so the real author could approve it.
+    has_author = breakdowns.all_new_values(before.breakdowns, it => it.submitted.by, by => by != "")
+    kept_author = tx.keeps_rule("a breakdown has an author", has_author)
+    proved require kept_author
+
     // Only proofs can ask this, so it isn't tested as a change is saved.
     if not tx.skips_proof {
       proved require every id: Text {

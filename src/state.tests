@@ -111,6 +111,11 @@ test "a new breakdown matches its carcass and the prices" {
   }
 }
 
+test "a breakdown has an author" {
+  unsigned = Breakdown { ..wasteful(), submitted: by("") }
+  expect rule_against(stocked(), "", :butcher, unsigned) == "a breakdown has an author"
+}
+
 test "a breakdown stays as it was submitted" {
   expect broken_rule(holding(wasteful()), "mia", :manager, state => {
     match each(0..5) {
