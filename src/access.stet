@@ -12,6 +12,9 @@ pub table Role | rank: Int {
   owner        | 2
 }
 
+// The checks and the rules compare the same ranks, so only this would notice two that were equal.
+claim 0 <= Role.butcher.rank < Role.manager.rank < Role.owner.rank
+
 // A `SignedIn` caller always passes. This is for the proofs of `State.rules`, which can't see that.
 pub fn check_signed_in(tx: Tx) {
   claim succeeds == (tx.user_id != "")
