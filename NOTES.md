@@ -1,19 +1,25 @@
 # Notes
 
 ## Open questions about the spec
+- **Should a manager be able to get round the waste limit alone?** Today they can. The limit is set
+  for each carcass, since beef and lamb differ, and any manager may void an uncut carcass, enter it
+  again with a limit of 100% and cut it. The book keeps both, but nobody is asked to look. The other
+  way is a limit for the shop, or a second manager whenever the author chose the limit.
+- **What if a whole carcass is waste?** Nothing could carry its cost, so the breakdown is refused. A
+  manager voids the carcass with the reason. So the largest loss needs no second manager, and only
+  its reason tells it from a typo. The other way is a write-off that waits for approval.
 - **Which prices does a breakdown that waits for approval use?** Those from when it was submitted,
   so the manager approves the figures that they saw. The spec only freezes closed ones.
 - **Which prices does a corrected breakdown use?** Those from when the correction is submitted, so
-  that a mistyped price can be put right too. The voided one keeps its own figures.
-- **Is the accepted share of waste for the shop or for a carcass?** For a carcass, since beef and
-  lamb differ. So a manager who enters a carcass and then cuts it has chosen their own limit.
+  that a mistyped price can be put right too. The voided one keeps its own figures, but correcting
+  an old weight moves every piece's cost to today's prices. The other way is to keep the old ones.
 - **Can an author withdraw an open breakdown?** No, even for a typo, or they could hide the loss by
   sending other weights. In a shop with one manager, that manager's own open breakdown has to wait
   until there's a second.
-- **What if a whole carcass is waste?** Nothing could carry its cost, so the breakdown is refused. A
-  manager voids the carcass with the reason, and no second manager is asked.
 - **Who adds staff?** Only the owner, since a manager who could add accounts could approve their own
-  work. "Another manager" means another account, so the owner is trusted not to use a second one.
+  work. "Another manager" means another account, so the owner is trusted not to use a second one,
+  or to sign in as a manager whose password they set. The other way is for staff to choose their own
+  passwords, by a code that works once.
 - **Are two owners equals?** No. The later one can disable, demote or reset the earlier, so that a
   thief can be shut out. Partners who want to be equals would have to give that up.
 

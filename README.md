@@ -54,7 +54,8 @@ The owner is also a manager, and a manager can do all that a butcher can.
 Weights are in kg with up to three decimal places, and money and percentages have up to two. Lists
 other than staff take `?limit=` (up to 200) and `?from=`, which is the last page's `next`. Errors look
 like `{"error": "weights_differ", "message": "…"}`. To retry a write safely, send it with the same
-`Idempotency-Key` header.
+`Idempotency-Key` header, and use a new key for each new write. A repeat of adding staff or resetting
+a password gets 409 `already_done` in place of the first reply.
 
 **Leftover cents.** Each piece's share is rounded down to a cent. The cents that are left go one each
 to the pieces that lost the most by that, and to the earlier in the list if two lost the same.
@@ -101,7 +102,8 @@ the weights add up. The entry then has the products and weights that were sent, 
 groups are about the functions that build an entry and a reply, so it's only tested that a route
 calls them with the right entry, and saves or sends their answer. Only showing a breakdown is proved
 never to panic. Nothing can show that two accounts are two people, and whoever starts the server can
-add an owner.
+add an owner. The waste limit is the carcass's own, so a manager who enters one with a high limit
+needs nobody's approval to cut it.
 
 **Also checked as the server runs.** Before each change is saved, it's checked against the rules on
 who may change the book and how, and against its carcass and the price list. A breakdown's totals are
@@ -110,7 +112,7 @@ such second check.
 
 **Only tested:** that prices, carcasses and reasons are saved as sent; that a manager's valid
 approval or voiding is saved; that routes refuse with the right error; lists, and a carcass's
-`breakdown_id`; that a new role, a new password or being disabled applies at once; that only a
-later owner can shut out an owner; simultaneous requests; retries; and surviving crashes.
-src/model.tests compares the server with a plain model, and test/run.py sends it the largest
-breakdowns.
+`breakdown_id`; that staff get the role that the owner chose; that a new role, a new password or
+being disabled applies at once; that only a later owner can shut out an owner; simultaneous
+requests; retries; and surviving crashes. src/model.tests compares the server with a plain model,
+and test/run.py sends it the largest breakdowns.
