@@ -39,6 +39,8 @@ The owner is also a manager, and a manager can do all that a butcher can.
 | `POST /staff` | owner | `name`, `password`, `role` (`butcher` or `manager`) |
 | `PATCH /staff/:id` | owner | `role`, `disabled`, or both |
 | `PUT /staff/:id/password` | owner | `password` |
+| `GET /waste-limit` | staff | It gives `max_waste_percent`, and in `set` who last changed it and when |
+| `PUT /waste-limit` | owner | `max_waste_percent` |
 | `GET /prices` | staff | |
 | `PUT /prices/:product` | manager | `kind` (`cut` or `trim`), `price_per_kg` |
 | `DELETE /prices/:product` | manager | |

@@ -2,14 +2,17 @@
 import error
 import server/members
 import server/saved_state { Tx }
+import server/verbs
 import ./breakdown { Breakdown }
+
+const owner_rank = 2  // `Owner` needs a plain number, and can't read it from the table.
 
 // `rank` is the role that server/members stores. A higher one includes those below it. Owners
 // have `owner.rank` or more, as `next_owner_rank` explains.
 pub table Role | rank: Int {
   butcher      | 0
   manager      | 1
-  owner        | 2
+  owner        | owner_rank
 }
 
 // The checks and the rules compare the same ranks, so only this would notice two that were equal.
@@ -46,6 +49,18 @@ pub fn check_owner_rank(rank: Int) {
 }
 
 pub spec fn is_below_owner(rank: Int) -> Bool { rank < Role.owner.rank }
+
+// A caller that turns away all other staff before the body is read.
+pub type Owner = verbs.HasRole<Text, owner_rank>
+
+// A manager who could raise the shop's waste limit would need nobody's approval for a big loss.
+pub fn check_may_set_limit(tx: Tx) {
+  claim succeeds == (tx.role >= Role.owner.rank)
+
+  if tx.role < Role.owner.rank {
+    fail error.forbidden("only the owner can set the waste limit")
+  }
+}
 
 pub fn check_may_approve(tx: Tx, entry: Breakdown) {
   claim succeeds == (tx.role >= Role.manager.rank and tx.user_id != entry.submitted.by)

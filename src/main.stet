@@ -10,6 +10,7 @@
 //   waste and the approval, and `State.rules` says who may give one, or void an open breakdown.
 // - A carcass's cost is counted twice. `State.rules` refuses that.
 // - Someone who isn't a manager changes a price or a carcass. `State.rules` refuses that.
+// - Someone who isn't an owner changes the shop's waste limit. `State.rules` refuses that.
 // - An entry is edited or erased, as by a later price. `State.rules` refuses that.
 // - A manager approves their own work from a second account. The claims below leave accounts to the
 //   owner.
@@ -31,6 +32,7 @@ import ./carcasses
 import ./prices
 import ./staff
 import ./state { database }
+import ./waste_limit
 
 // Only staff see the book.
 claim before http.Router.adds(_, route, _) {
@@ -55,6 +57,7 @@ spec fn is_by_owner() -> Bool { access.check_owner returned _ }
 fn add_routes(edit router: http.Router<Text>) {
   staff.add_routes(edit router)
   prices.add_routes(edit router)
+  waste_limit.add_routes(edit router)
   carcasses.add_routes(edit router)
   breakdowns.add_routes(edit router)
   router.health("/healthz", () => true)

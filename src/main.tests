@@ -4,8 +4,8 @@ import server/access_test { Customer }
 import server/request_search
 import server/scenarios { Reply, TestClient, anonymous, power_loss, start }
 import ./shop {
-  at_limit, cut_up, hire, over_limit, set_price, side_of_beef, sign_off, signed_in, strike_out,
-  with_server, with_shop,
+  at_limit, cut_up, hire, over_limit, set_limit, set_price, side_of_beef, sign_off, signed_in,
+  strike_out, with_server, with_shop,
 }
 
 with scenarios
@@ -15,7 +15,10 @@ test "the whole book outlasts a power failure" {
     ids = List.filled_by(3, _ => cut_up(shop.bo, shop.buy(), over_limit).text_at("id"))
     expect sign_off(shop.mia, ids[0]).status() == 200
     expect strike_out(shop.mia, "/breakdowns/{ids[1]}").status() == 200
-    paths = ["/staff", "/prices", "/carcasses", "/breakdowns", "/breakdowns?status=open"]
+    expect set_limit(shop.olga, "40").status() == 200
+    paths = [
+      "/staff", "/prices", "/waste-limit", "/carcasses", "/breakdowns", "/breakdowns?status=open",
+    ]
     before = paths.map(path => shop.bo.get(path).body)
 
     power_loss()
@@ -63,6 +66,7 @@ fn set_up_crew(name: Str) -> Customer {
   (gone, gone_id) = hire(owner, "{name}-gone", "manager")
   _ = owner.put("/staff/{gone_id}/password", `{"password":"a forgotten password"}`)
   _ = owner.patch("/staff/{gone_id}", `{"disabled":true}`)
+  _ = set_limit(owner, "40")
   for product in ["ribeye", "chuck", "beef-trim", name] {
     _ = set_price(manager, product, "cut", "9")
   }
@@ -80,6 +84,7 @@ fn set_up_crew(name: Str) -> Customer {
     people: [owner, manager, butcher],
     refused: [
       (manager, "POST PUT PATCH DELETE /staff/*"),
+      (manager, "PUT /waste-limit"),
       (
         butcher,
         "POST PUT PATCH DELETE /* except /login /logout /me/password /carcasses/:id/breakdowns",

@@ -19,6 +19,10 @@ pub fn set_price(manager: TestClient, product: Str, kind: Str, per_kg: Str) -> R
   manager.put("/prices/{product}", "\{\"kind\":\"{kind}\",\"price_per_kg\":{per_kg}}")
 }
 
+pub fn set_limit(owner: TestClient, percent: Str) -> Reply {
+  owner.put("/waste-limit", "\{\"max_waste_percent\":{percent}}")
+}
+
 pub fn try_hire(by: TestClient, name: Str, role: Str) -> Reply {
   person = json.object().put("name", name).put("password", "{name} password").put("role", role)
   by.post("/staff", person.finish())

@@ -6,6 +6,7 @@ import ./access { Role }
 import ./breakdown { Breakdown }
 import ./carcass { Carcass }
 import ./product { Price }
+import ./shop_limit { ShopLimit }
 import ./stamp { Stamp }
 
 pub data BreakdownIndexes {
@@ -32,6 +33,7 @@ pub type State {
   pub prices: store.Table<Text, Price> = store.Table(),       // by product code
   pub carcasses: store.Table<Text, Carcass> = store.Table(),  // by id
   pub breakdowns: store.Table<Text, Breakdown, store.InMemory, BreakdownIndexes> = store.Table(),
+  pub shop_limit: ShopLimit = ShopLimit {},
 }
 
 pub State is store.Tables
@@ -72,8 +74,14 @@ pub State is saved_state.Stored {
   // These are proved for every route, and also tested before each change is saved.
   fn rules(before: State, after: State, edit tx: Tx) {
     // A new table won't compile until it's listed here.
-    State { prices, carcasses, breakdowns } = after
+    State { prices, carcasses, breakdowns, shop_limit } = after
     is_manager = tx.role >= Role.manager.rank
+
+    owner_sets_limit = shop_limit == before.shop_limit
+      or tx.role >= Role.owner.rank and shop_limit.set is some(change) and is_signed(change, tx)
+
+    kept_limit = tx.keeps_rule("only an owner changes the shop's limit", owner_sets_limit)
+    proved require kept_limit
 
     managers_set_prices = prices.all_changes(before.prices, (_, _, _) => is_manager)
     kept_prices = tx.keeps_rule("only a manager changes prices", managers_set_prices)

@@ -24,6 +24,19 @@ test "only a manager changes prices" {
 fn by(who: Str) -> Stamp { Stamp { by: who, at: noon } }
 fn backdated(who: Str) -> Stamp { Stamp { by: who, at: noon - 1h } }
 
+test "only an owner changes the shop's limit, in their own name" {
+  before = State { shop_limit: ShopLimit { max_waste_percent: 40, set: by("olga") } }
+  raised = ShopLimit { max_waste_percent: 90, set: by("otto") }
+  expect broken_rule(before, "otto", :owner, state => state.shop_limit = raised) is none
+
+  rule = "only an owner changes the shop's limit"
+  expect broken_rule(before, "otto", :manager, state => state.shop_limit = raised) == rule
+  for set in [none, some(by("olga")), some(backdated("otto"))] {
+    unsigned = ShopLimit { ..raised, set }
+    expect broken_rule(before, "otto", :owner, state => state.shop_limit = unsigned) == rule
+  }
+}
+
 fn beef() -> Carcass {
   Carcass { label: "Beef", kg: 100, cost: 500, max_waste_percent: 30, entered: by("mia") }
 }
