@@ -14,9 +14,11 @@ Sign in, and put the reply's `token` in `TOKEN`:
 
     curl 127.0.0.1:8080/login --json '{"name": "olga", "password": "a long password"}'
 
-Set prices and enter a carcass, and put its `id` in `CARCASS`:
+Set the shop's waste limit, which is 100% until you do. Then set prices and enter a carcass, and put
+its `id` in `CARCASS`:
 
     api() { route=$1; shift; curl "127.0.0.1:8080$route" -H "Authorization: Bearer $TOKEN" "$@"; }
+    api /waste-limit -X PUT --json '{"max_waste_percent": 40}'
     api /prices/ribeye -X PUT --json '{"kind": "cut", "price_per_kg": 30}'
     api /prices/beef-trim -X PUT --json '{"kind": "trim", "price_per_kg": 5}'
     api /carcasses --json '{"label": "Beef side", "kg": 100, "cost": 500, "max_waste_percent": 30}'
@@ -58,6 +60,10 @@ other than staff take `?limit=` (up to 200) and `?from=`, which is the last page
 like `{"error": "weights_differ", "message": "…"}`. To retry a write safely, send it with the same
 `Idempotency-Key` header, and use a new key for each new write. A repeat of adding staff or resetting
 a password gets 409 `already_done` in place of the first reply.
+
+**Waste limits.** A breakdown is held to the lower of its carcass's limit and the shop's, as they are
+when it's submitted, and `max_waste_kg` shows that limit. With more waste than that, it stays `open`
+until a manager other than its author approves or voids it.
 
 **Leftover cents.** Each piece's share is rounded down to a cent. The cents that are left go one each
 to the pieces that lost the most by that, and to the earlier in the list if two lost the same.

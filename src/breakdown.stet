@@ -7,6 +7,7 @@ import ./stamp { Stamp, Voiding }
 pub data Breakdown {
   carcass_id: Text,
   costing: Costing,
+  // the lower of its carcass's and the shop's, when it was submitted
   max_waste_percent: WasteLimit,
   submitted: Stamp,
   approved: Stamp? = none,

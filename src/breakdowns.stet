@@ -99,7 +99,7 @@ fn new_entry(state: State, tx: Tx, carcass_id: Str, new: NewBreakdown) -> Breakd
   Breakdown {
     carcass_id,
     costing: work_out_costs(state, carcass, new),
-    max_waste_percent: carcass.max_waste_percent,
+    max_waste_percent: min(carcass.max_waste_percent, state.shop_limit.max_waste_percent),
     submitted: stamp.of(tx),
   }
 }

@@ -8,6 +8,7 @@
 //   out.
 // - Too much waste is closed without a second person. `Breakdown.status` is worked out from the
 //   waste and the approval, and `State.rules` says who may give one, or void an open breakdown.
+// - A manager chooses their own waste limit. `State.rules` holds each breakdown to the shop's too.
 // - A carcass's cost is counted twice. `State.rules` refuses that.
 // - Someone who isn't a manager changes a price or a carcass. `State.rules` refuses that.
 // - Someone who isn't an owner changes the shop's waste limit. `State.rules` refuses that.

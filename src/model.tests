@@ -1,7 +1,9 @@
 // Runs generated requests on the server and on a plain model of NOTES.md's rules. The proofs say
 // what can't be saved, and this checks that everything else is, and reads back in every list.
 import server/scenarios { Reply, TestClient, kill, start }
-import ./shop { Shop, at_limit, cut_up, over_limit, set_price, sign_off, strike_out, with_shop }
+import ./shop {
+  Shop, at_limit, cut_up, over_limit, set_limit, set_price, sign_off, strike_out, with_shop,
+}
 
 with scenarios
 
@@ -12,7 +14,15 @@ type Back = Int where 0 <= it <= 1
 
 type WholePrice = Int where 1 <= it <= 99
 
+// Below, at and above the 30% that each carcass is entered with.
+table Limit | percent: Int {
+  lower     | 29
+  same      | 30
+  higher    | 31
+}
+
 type Action =
+  | limit_waste(Limit)
   | price_ribeye(WholePrice)
   | buy
   | cut(Back, is_wasteful: Bool)
@@ -31,6 +41,7 @@ data Entry {
   carcass_id: Text,
   author: Person,
   is_wasteful: Bool,
+  shop_percent: Int,
   ribeye_per_kg: Int,
   approver: Person? = none,
   voider: Person? = none,
@@ -38,13 +49,17 @@ data Entry {
 
 fn Entry.status(self) -> Str {
   if @voider is not none { return "void" }
-  if @is_wasteful and @approver is none { "open" } else { "closed" }
+
+  // Any entry has 30% of waste, and a wasteful one has a gram more.
+  is_over_a_limit = @is_wasteful or @shop_percent < 30
+  if is_over_a_limit and @approver is none { "open" } else { "closed" }
 }
 
 // Carcasses and entries are newest first. `ids` and `is_manager` are by Person.
 data Book {
   ids: List<Text>,
   is_manager: List<Bool> = [true, true, false],
+  shop_percent: Int = 100,
   ribeye_per_kg: Int = 30,
   carcasses: List<Bought> = [],
   entries: List<Entry> = [],
@@ -68,6 +83,9 @@ fn is_done(reply: Reply, is_allowed: Bool, is_possible: Bool = true) -> Bool {
 fn Book.act(edit self, who: Person, client: TestClient, action: Action) {
   is_manager = @is_manager[Int(who)]
   match action {
+    :limit_waste(limit) => if is_done(set_limit(client, "{limit.percent}"), who is :olga) {
+      @shop_percent = limit.percent
+    }
     :price_ribeye(per_kg) => if is_done(
       set_price(client, "ribeye", "cut", "{per_kg}"),
       is_manager,
@@ -87,6 +105,7 @@ fn Book.act(edit self, who: Person, client: TestClient, action: Action) {
           carcass_id: carcass.id,
           author: who,
           is_wasteful,
+          shop_percent: @shop_percent,
           ribeye_per_kg: @ribeye_per_kg,
         })
       }
@@ -135,6 +154,7 @@ fn Book.expect_listed(self, reply: Reply, entries: [Entry]) {
     expect reply.text_at("{at}.id") == entry.id and reply.text_at("{at}.status") == entry.status()
     expect reply.text_at("{at}.carcass_id") == entry.carcass_id
     expect reply.json_at("{at}.pieces.0.price_per_kg") == "{entry.ribeye_per_kg}.00"
+    expect reply.json_at("{at}.max_waste_kg") == "{min(entry.shop_percent, 30)}.000"
     expect reply.text_at("{at}.submitted.by") == @ids[Int(entry.author)]
     expect optional_text(reply, "{at}.approved", ".by") == entry.approver.map(it => @ids[Int(it)])
     expect optional_text(reply, "{at}.voided", ".by") == entry.voider.map(it => @ids[Int(it)])
@@ -142,6 +162,7 @@ fn Book.expect_listed(self, reply: Reply, entries: [Entry]) {
 }
 
 fn Book.expect_shown_to(self, reader: TestClient) {
+  expect reader.get("/waste-limit").json_at("max_waste_percent") == "{@shop_percent}.00"
   @expect_listed(reader.get("/breakdowns"), @entries)
   for status in ["open", "closed", "void"] {
     wanted = @entries.filter(entry => entry.status() == status)

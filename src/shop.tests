@@ -75,6 +75,16 @@ pub fn Shop.id_of(self, name: Str) -> Text {
 // Returns the id of a new `side_of_beef`.
 pub fn Shop.buy(self) -> Text { @mia.post("/carcasses", side_of_beef).text_at("id") }
 
+// Returns the id of a new carcass that cost 500.00, and has this waste limit.
+pub fn Shop.buy_with_limit(self, percent: Str, kg: Str = "100") -> Text {
+  body = "\{\"label\":\"Beef\",\"kg\":{kg},\"cost\":500,\"max_waste_percent\":{percent}}"
+  @mia.post("/carcasses", body).text_at("id")
+}
+
+pub fn ribeye_and_waste(ribeye_kg: Str, waste_kg: Str) -> Text {
+  "\{\"pieces\":[\{\"product\":\"ribeye\",\"kg\":{ribeye_kg}}],\"waste_kg\":{waste_kg}}"
+}
+
 fn weights(chuck_kg: Str, waste_kg: Str) -> Text {
   pieces =
     `[{"product":"ribeye","kg":10},{"product":"chuck","kg":CHUCK},{"product":"beef-trim","kg":20}]`

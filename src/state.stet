@@ -190,7 +190,7 @@ fn State.agrees_with(self, entry: Breakdown) -> Bool {
   carcass.voided is none
     and entry.costing.carcass_kg == carcass.kg
     and entry.costing.cost == carcass.cost
-    and entry.max_waste_percent == carcass.max_waste_percent
+    and entry.max_waste_percent == min(carcass.max_waste_percent, @shop_limit.max_waste_percent)
     and entry.costing.pieces.all(piece => {
       @prices.get(piece.product) == Price { kind: piece.kind, per_kg: piece.price_per_kg }
     })

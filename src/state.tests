@@ -124,6 +124,16 @@ test "a new breakdown matches its carcass and the prices" {
   }
 }
 
+test "a new breakdown is held to the shop's limit where that's the lower" {
+  rule = "a new breakdown matches its carcass and the prices"
+  held_to_20 = Breakdown { ..wasteful(), max_waste_percent: 20 }
+  expect rule_against(stocked(), "bo", :butcher, held_to_20) == rule
+
+  strict = State { ..stocked(), shop_limit: ShopLimit { max_waste_percent: 20, set: by("olga") } }
+  expect rule_against(strict, "bo", :butcher, held_to_20) is none
+  expect rule_against(strict, "bo", :butcher, wasteful()) == rule
+}
+
 test "a breakdown has an author" {
   unsigned = Breakdown { ..wasteful(), submitted: by("") }
   expect rule_against(stocked(), "", :butcher, unsigned) == "a breakdown has an author"

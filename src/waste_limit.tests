@@ -1,6 +1,7 @@
 import json
+import tasks
 import server/scenarios { anonymous, kill, start, wait }
-import ./shop { set_limit, signed_in, with_shop }
+import ./shop { cut_up, ribeye_and_waste, set_limit, sign_off, signed_in, strike_out, with_shop }
 
 with scenarios
 
@@ -50,5 +51,77 @@ test "`set` names the last owner to set it and when, even if the limit is the sa
     expect reply.text_at("set.by") == shop.id_of("otto")
     expect 0s <= json.decode<Moment>(reply.json_at("set.at")) - started + 1ms < 1m
     expect shop.bo.get("/waste-limit").body == reply.body
+  })
+}
+
+test "a manager who enters a carcass with a higher limit is still held to the shop's" {
+  with_shop(shop => {
+    expect set_limit(shop.olga, "40").status() == 200
+    carcass_id = shop.buy_with_limit("100")
+    reply = cut_up(shop.mia, carcass_id, ribeye_and_waste("1", "99"))
+    expect reply.text_at("status") == "open" and reply.json_at("max_waste_kg") == "40.000"
+    expect reply.json_at("pieces.0.cost") == "500.00"
+    expect shop.bo.get("/carcasses/{carcass_id}").json_at("max_waste_percent") == "100.00"
+
+    expect sign_off(shop.mia, reply.text_at("id")).status() == 403
+    expect sign_off(shop.max, reply.text_at("id")).text_at("status") == "closed"
+  })
+}
+
+test "the lower limit decides, and a later change alters no breakdown" {
+  with_shop(shop => {
+    expect set_limit(shop.olga, "40").status() == 200
+    with_trim =
+      `{"pieces":[{"product":"ribeye","kg":50},{"product":"beef-trim","kg":15}],"waste_kg":35}`
+    booked = [
+      cut_up(shop.bo, shop.buy_with_limit("100"), ribeye_and_waste("60", "40")),
+      cut_up(shop.bo, shop.buy_with_limit("100"), ribeye_and_waste("59.999", "40.001")),
+      cut_up(shop.bo, shop.buy_with_limit("30"), with_trim),
+    ]
+
+    expect booked.map(reply => reply.text_at("status")) == ["closed", "open", "open"]
+    expect booked.map(reply => reply.json_at("max_waste_kg")) == ["40.000", "40.000", "30.000"]
+    expect [0, 1].map(i => booked[2].json_at("pieces.{i}.cost")) == ["476.19", "23.81"]
+
+    for percent in ["10", "100"] {
+      expect set_limit(shop.olga, percent).status() == 200
+      for reply in booked {
+        expect shop.bo.get("/breakdowns/{reply.text_at("id")}").body == reply.body
+      }
+    }
+  })
+}
+
+test "the shop's limit is taken at submission, even for a correction" {
+  with_shop(shop => {
+    carcass_id = shop.buy_with_limit("50", kg: "152.4")
+    expect set_limit(shop.olga, "33.33").status() == 200
+    weights = ribeye_and_waste("101.605", "50.795")
+    first = cut_up(shop.bo, carcass_id, weights)
+    expect first.text_at("status") == "open" and first.json_at("max_waste_kg") == "50.794"
+
+    expect strike_out(shop.mia, "/breakdowns/{first.text_at("id")}").status() == 200
+    expect set_limit(shop.olga, "100").status() == 200
+    second = cut_up(shop.bo, carcass_id, weights)
+    expect second.text_at("status") == "closed" and second.json_at("max_waste_kg") == "76.200"
+  })
+}
+
+test "a breakdown that races a change of limit is held to one of the two, for good" {
+  with_shop(shop => {
+    id = shop.buy_with_limit("100")
+    replies = simulate(only: [], () => tasks.map_index(2, i => {
+      if i == 0 {
+        cut_up(shop.mia, id, ribeye_and_waste("1", "99"))
+      } else {
+        set_limit(shop.olga, "40")
+      }
+    }))
+
+    booked = replies[0]
+    expect (booked.text_at("status"), booked.json_at("max_waste_kg")) is ("closed", "100.000")
+      | ("open", "40.000")
+    expect replies[1].status() == 200
+    expect shop.bo.get("/breakdowns/{booked.text_at("id")}").body == booked.body
   })
 }
