@@ -65,6 +65,10 @@ a password gets 409 `already_done` in place of the first reply.
 when it's submitted, and `max_waste_kg` shows that limit. With more waste than that, it stays `open`
 until a manager other than its author approves or voids it.
 
+**Write-offs.** If a whole carcass is lost, submit `"pieces": []` with its weight as `waste_kg`. That
+always starts `open`, whatever the limits, and its `written_off` is the whole cost. A breakdown that
+has a piece shows a `written_off` of 0.00.
+
 **Leftover cents.** Each piece's share is rounded down to a cent. The cents that are left go one each
 to the pieces that lost the most by that, and to the earlier in the list if two lost the same.
 

@@ -29,11 +29,13 @@ spec fn Breakdown.has_too_much_waste(self) -> Bool {
 
 // This is worked out and not stored, so no route can close a breakdown by setting a field.
 pub fn Breakdown.status(self) -> Status {
-  claim (result is :open) == (@has_too_much_waste() and @approved is none and @voided is none)
+  spec is_big_loss = @has_too_much_waste() or @costing.pieces.size == 0
+  claim (result is :open) == (is_big_loss and @approved is none and @voided is none)
   claim (result is :void) == (@voided is not none)
 
   if @voided is not none { return :void }
   if @approved is not none { return :closed }
+  if @costing.is_write_off() { return :open }
   if @costing.waste_kg > max_waste_kg(@costing.carcass_kg, @max_waste_percent) {
     :open
   } else {

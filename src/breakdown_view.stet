@@ -29,6 +29,7 @@ pub data BreakdownView {
   yield_percent: Percent,
   waste_percent: Percent,
   cost: Money,
+  written_off: Money,
   pieces: List<PieceView>,
   submitted: Stamp,
   approved: Stamp?,
@@ -95,9 +96,12 @@ pub fn of(id: Str, entry: Breakdown) -> BreakdownView {
   // The harm: a butcher who checks the figures by hand finds that they disagree.
   claim result.cuts_kg.units + result.trim_kg.units + result.waste_kg.units
     == result.carcass_kg.units
-  claim result.pieces.sum(shown => shown.cost.units) == result.cost.units
+  claim result.pieces.sum(shown => shown.cost.units) + result.written_off.units == result.cost.units
+  claim if result.pieces.size > 0 { result.written_off == 0 }
   claim 0 <= result.yield_percent <= 100
-  claim if result.status is :open { result.waste_kg > result.max_waste_kg }
+  claim if result.status is :open {
+    result.waste_kg > result.max_waste_kg or result.pieces.size == 0
+  }
 
   // An entry that couldn't be shown would break every list that it's in, and can't be removed.
   claim never panics
@@ -116,6 +120,7 @@ pub fn of(id: Str, entry: Breakdown) -> BreakdownView {
     yield_percent,
     waste_percent: Percent(100) - yield_percent,
     cost: figures.cost,
+    written_off: figures.written_off(),
     pieces: List.filled_by(
       figures.pieces.size,
       i => piece_view(figures.pieces[i], figures.shares[i]),

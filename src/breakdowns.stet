@@ -68,15 +68,11 @@ fn at_current_prices(state: State, weighed: [Weighed]) -> List<Piece> {
 fn work_out_costs(state: State, carcass: Carcass, new: NewBreakdown) -> Costing {
   pieces = at_current_prices(state, new.pieces)
   costing.divide(carcass.kg, carcass.cost, pieces, new.waste_kg) catch refusal {
-    fail match refusal {
-      :weights_differ(total) => error.new(
-        422,
-        "the pieces and waste weigh {total} kg, but the carcass weighs {carcass.kg} kg",
-        code: "weights_differ",
-      )
-      :nothing_salable =>
-        error.new(422, "there's no piece to carry the cost", code: "nothing_salable")
-    }
+    fail error.new(
+      422,
+      "the pieces and waste weigh {refusal.total} kg, but the carcass weighs {carcass.kg} kg",
+      code: "weights_differ",
+    )
   }
 }
 
@@ -86,7 +82,6 @@ fn new_entry(state: State, tx: Tx, carcass_id: Str, new: NewBreakdown) -> Breakd
   claim succeeds
     == (state.is_uncut(carcass_id)
       and state.carcasses.row(carcass_id)?.kg.units == grams
-      and new.pieces.size > 0
       and are_priced(state, new.pieces))
 
   claim if succeeds {

@@ -1,7 +1,9 @@
 import json
 import tasks
 import server/scenarios { wait }
-import ./shop { at_limit, cut_up, over_limit, set_price, sign_off, strike_out, with_shop }
+import ./shop {
+  all_waste, at_limit, cut_up, over_limit, set_limit, set_price, sign_off, strike_out, with_shop,
+}
 
 with scenarios
 
@@ -61,7 +63,6 @@ test "a breakdown that can't be costed is refused with the reason, and can be se
       == "the pieces and waste weigh 99.999 kg, but the carcass weighs 100.000 kg"
     expect cut_up(shop.bo, id, at_limit.replace("chuck", "shin")).text_at("field")
       == "pieces[1].product"
-    expect cut_up(shop.bo, id, `{"pieces":[],"waste_kg":100}`).text_at("error") == "nothing_salable"
     expect cut_up(shop.bo, id, `{"pieces":[{"product":"chuck","kg":101}],"waste_kg":-1}`).status()
       == 400
     expect cut_up(shop.bo, "missing", at_limit).status() == 404
@@ -235,6 +236,53 @@ test "a manager can void their own closed breakdown, and its approval doesn't ca
 
 fn ids_in(reply: scenarios.Reply) -> List<Text> {
   List.filled_by(reply.int_at("breakdowns.size"), i => reply.text_at("breakdowns.{i}.id"))
+}
+
+test "a carcass that's all waste is written off, approved by another manager, and corrected" {
+  with_shop(shop => {
+    expect set_limit(shop.olga, "100").status() == 200
+    carcass_id = shop.buy_with_limit("100")
+    short = cut_up(shop.mia, carcass_id, all_waste.replace("100", "99.999"))
+    expect short.status() == 422 and short.text_at("error") == "weights_differ"
+
+    reply = cut_up(shop.mia, carcass_id, all_waste)
+    expect reply.status() == 201 and reply.text_at("status") == "open"
+    expect reply.contains(`"max_waste_kg":100.000,"yield_percent":0.00,"waste_percent":100.00`)
+    expect reply.contains(`"cost":500.00,"written_off":500.00,"pieces":[]`)
+
+    id = reply.text_at("id")
+    path = "/breakdowns/{id}"
+    expect ids_in(shop.bo.get("/breakdowns?status=open")) == [id]
+    expect sign_off(shop.mia, id).status() == 403 and strike_out(shop.mia, path).status() == 403
+    expect strike_out(shop.mia, "/carcasses/{carcass_id}").text_at("error") == "already_cut"
+    second = cut_up(shop.bo, carcass_id, at_limit)
+    expect second.status() == 409 and second.text_at("error") == "already_cut"
+    expect sign_off(shop.max, id).text_at("status") == "closed"
+
+    voided = strike_out(shop.max, path)
+    expect voided.text_at("status") == "void" and voided.json_at("written_off") == "500.00"
+    weights =
+      `{"pieces":[{"product":"ribeye","kg":50},{"product":"beef-trim","kg":20}],"waste_kg":30}`
+    corrected = cut_up(shop.bo, carcass_id, weights)
+    expect corrected.text_at("status") == "closed" and corrected.json_at("written_off") == "0.00"
+    expect [0, 1].map(i => corrected.json_at("pieces.{i}.cost")) == ["468.75", "31.25"]
+  })
+}
+
+test "a write-off waits for approval even if the carcass cost nothing" {
+  with_shop(shop => {
+    gift = `{"label":"A gift","kg":100,"cost":0,"max_waste_percent":100}`
+    reply = cut_up(shop.bo, shop.mia.post("/carcasses", gift).text_at("id"), all_waste)
+    expect reply.text_at("status") == "open" and reply.json_at("written_off") == "0.00"
+  })
+}
+
+test "leaving out the pieces isn't taken for a write-off" {
+  with_shop(shop => {
+    for body in [`{"waste_kg":100}`, `{"pieces":null,"waste_kg":100}`] {
+      expect cut_up(shop.bo, shop.buy(), body).status() == 400
+    }
+  })
 }
 
 test "breakdowns are listed by status and by carcass, newest first" {

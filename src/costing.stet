@@ -11,6 +11,7 @@ pub data Piece { product: ProductCode, kind: Kind, kg: Weight, price_per_kg: Pri
 fn Piece.value(self) -> Int { @kg.units * @price_per_kg.units }
 
 // `shares[i]` is what `pieces[i]` cost the shop. Only `divide` makes one, and nothing changes it.
+// One with no piece is a write-off.
 pub type Costing {
   pub readonly carcass_kg: Weight,
   pub readonly cost: Cost,
@@ -20,13 +21,20 @@ pub type Costing {
 }
   claim @pieces.sum(piece => piece.kg.units) + @waste_kg.units == @carcass_kg.units
   claim @shares.size == @pieces.size
-  claim @shares.sum(share => share.units) == @cost.units
+  claim if @pieces.size > 0 { @shares.sum(share => share.units) == @cost.units }
   // The harm: no piece is booked as a gain, or as dearer than the whole carcass.
   claim every share in @shares { 0 <= share <= @cost }
 
 pub Costing is store.Row
 
-pub type Refusal = nothing_salable | weights_differ(total: Kg)
+pub fn Costing.is_write_off(self) -> Bool { @pieces.is_empty() }
+
+// The cost that no piece carries.
+pub fn Costing.written_off(self) -> Money {
+  if @is_write_off() { @cost } else { 0 }
+}
+
+pub data WeightsDiffer { total: Kg }
 
 // Whether the cost is shared in proportion to weight times price, as README.md describes.
 pub spec fn Costing.is_fair(self) -> Bool {
@@ -40,7 +48,7 @@ pub spec fn Costing.is_fair(self) -> Bool {
 // the most by that, and to the earlier of two that lost the same.
 pub fn divide(carcass_kg: Weight, cost: Cost, pieces: [Piece], waste_kg: WasteWeight) -> Costing {
   spec adds_up = pieces.sum(piece => piece.kg.units) + waste_kg.units == carcass_kg.units
-  claim succeeds == (adds_up and pieces.size > 0)
+  claim succeeds == adds_up
   claim if succeeds {
     result.carcass_kg == carcass_kg
       and result.cost == cost
@@ -51,8 +59,10 @@ pub fn divide(carcass_kg: Weight, cost: Cost, pieces: [Piece], waste_kg: WasteWe
   claim if succeeds { result.is_fair() }
 
   total = pieces.sum(piece => Kg(piece.kg)) + waste_kg
-  if total != carcass_kg { fail Refusal.weights_differ(total) }
-  if pieces.is_empty() { fail Refusal.nothing_salable }
+  if total != carcass_kg { fail WeightsDiffer { total } }
+  if pieces.is_empty() {
+    return Costing { carcass_kg, cost, pieces, shares: [], waste_kg }
+  }
 
   cents = apportion.by_value(cost.units, pieces.map(piece => piece.value()))
   shares = cents.map(share => Money.units(share))

@@ -14,12 +14,17 @@ test "a leftover cent goes to the piece that lost the most, and in a tie to the 
 }
 
 test "a gram too much or too little is refused" {
-  expect divide(100, 500, [cut(70, 10)], 30.001) fails :weights_differ(100.001)
-  expect divide(100, 500, [cut(70, 10)], 29.999) fails :weights_differ(99.999)
+  expect divide(100, 500, [cut(70, 10)], 30.001) fails WeightsDiffer { total: 100.001 }
+  expect divide(100, 500, [cut(70, 10)], 29.999) fails WeightsDiffer { total: 99.999 }
+}
+
+test "the whole cost is written off if there's no piece, and none of it if there's a gram" {
+  expect divide(100, 500, [], 100).written_off() == 500
+  expect divide(100, 500, [cut(0.001, 0.01)], 99.999).written_off() == 0
+  expect divide(100, 500, [], 99.999) fails WeightsDiffer { total: 99.999 }
 }
 
 test "the extremes" {
-  expect divide(100, 500, [], 100) fails :nothing_salable
   expect divide(1, 0, [cut(1, 1)], 0).shares == [0]
   pieces = [cut(0.001, 0.01), cut(9_999.999, 1_000_000)]
   expect divide(10_000, 1_000_000_000, pieces, 0).shares == [0, 1_000_000_000]

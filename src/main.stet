@@ -6,8 +6,10 @@
 // - A cent goes to the wrong piece. `State.rules` has each route prove `Costing.is_fair`.
 // - A butcher is shown a wrong yield, cost or name. The claims of `breakdown_view.of` rule that
 //   out.
-// - Too much waste is closed without a second person. `Breakdown.status` is worked out from the
-//   waste and the approval, and `State.rules` says who may give one, or void an open breakdown.
+// - Too much waste, or a write-off, is closed without a second person. `Breakdown.status` is worked
+//   out from the figures and the approval, and `State.rules` says who may give one, or void an open
+//   breakdown.
+// - A cost is written off though a piece could carry it. `Costing`'s claims rule that out.
 // - A manager chooses their own waste limit. `State.rules` holds each breakdown to the shop's too.
 // - A carcass's cost is counted twice. `State.rules` refuses that.
 // - Someone who isn't a manager changes a price or a carcass. `State.rules` refuses that.

@@ -4,8 +4,8 @@ import server/access_test { Customer }
 import server/request_search
 import server/scenarios { Reply, TestClient, anonymous, power_loss, start }
 import ./shop {
-  at_limit, cut_up, hire, over_limit, set_limit, set_price, side_of_beef, sign_off, signed_in,
-  strike_out, with_server, with_shop,
+  all_waste, at_limit, cut_up, hire, over_limit, set_limit, set_price, side_of_beef, sign_off,
+  signed_in, strike_out, with_server, with_shop,
 }
 
 with scenarios
@@ -15,6 +15,7 @@ test "the whole book outlasts a power failure" {
     ids = List.filled_by(3, _ => cut_up(shop.bo, shop.buy(), over_limit).text_at("id"))
     expect sign_off(shop.mia, ids[0]).status() == 200
     expect strike_out(shop.mia, "/breakdowns/{ids[1]}").status() == 200
+    expect cut_up(shop.bo, shop.buy(), all_waste).status() == 201
     expect set_limit(shop.olga, "40").status() == 200
     paths = [
       "/staff", "/prices", "/waste-limit", "/carcasses", "/breakdowns", "/breakdowns?status=open",
@@ -71,7 +72,7 @@ fn set_up_crew(name: Str) -> Customer {
     _ = set_price(manager, product, "cut", "9")
   }
 
-  carcasses = List.filled_by(5, _ => {
+  carcasses = List.filled_by(6, _ => {
     manager.post("/carcasses", side_of_beef.replace("Beef", name)).text_at("id")
   })
 
@@ -79,6 +80,7 @@ fn set_up_crew(name: Str) -> Customer {
   _ = sign_off(manager, breakdowns[0])
   _ = strike_out(manager, "/breakdowns/{breakdowns[1]}")
   _ = strike_out(manager, "/carcasses/{carcasses[3]}")
+  _ = cut_up(butcher, carcasses[4], all_waste)
 
   Customer {
     people: [owner, manager, butcher],

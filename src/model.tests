@@ -2,7 +2,8 @@
 // what can't be saved, and this checks that everything else is, and reads back in every list.
 import server/scenarios { Reply, TestClient, kill, start }
 import ./shop {
-  Shop, at_limit, cut_up, over_limit, set_limit, set_price, sign_off, strike_out, with_shop,
+  Shop, all_waste, at_limit, cut_up, over_limit, set_limit, set_price, sign_off, strike_out,
+  with_shop,
 }
 
 with scenarios
@@ -21,11 +22,17 @@ table Limit | percent: Int {
   higher    | 31
 }
 
+table Waste   | body: Str {
+  accepted    | at_limit
+  a_gram_more | over_limit
+  everything  | all_waste
+}
+
 type Action =
   | limit_waste(Limit)
   | price_ribeye(WholePrice)
   | buy
-  | cut(Back, is_wasteful: Bool)
+  | cut(Back, Waste)
   | approve(Back)
   | void(Back)
   | void_carcass(Back)
@@ -40,7 +47,7 @@ data Entry {
   id: Text,
   carcass_id: Text,
   author: Person,
-  is_wasteful: Bool,
+  waste: Waste,
   shop_percent: Int,
   ribeye_per_kg: Int,
   approver: Person? = none,
@@ -50,9 +57,9 @@ data Entry {
 fn Entry.status(self) -> Str {
   if @voider is not none { return "void" }
 
-  // Any entry has 30% of waste, and a wasteful one has a gram more.
-  is_over_a_limit = @is_wasteful or @shop_percent < 30
-  if is_over_a_limit and @approver is none { "open" } else { "closed" }
+  // The waste that its carcass accepts is 30%.
+  is_big_loss = @waste is not :accepted or @shop_percent < 30
+  if is_big_loss and @approver is none { "open" } else { "closed" }
 }
 
 // Carcasses and entries are newest first. `ids` and `is_manager` are by Person.
@@ -96,15 +103,15 @@ fn Book.act(edit self, who: Person, client: TestClient, action: Action) {
       reply = client.post("/carcasses", shop.side_of_beef)
       if is_done(reply, is_manager) { @carcasses.insert(0, Bought { id: reply.text_at("id") }) }
     }
-    :cut(back, is_wasteful) => {
+    :cut(back, waste) => {
       carcass = @carcasses[back]
-      reply = cut_up(client, carcass.id, if is_wasteful { over_limit } else { at_limit })
+      reply = cut_up(client, carcass.id, waste.body)
       if is_done(reply, true, not carcass.is_void and @standing(carcass.id) is none) {
         @entries.insert(0, Entry {
           id: reply.text_at("id"),
           carcass_id: carcass.id,
           author: who,
-          is_wasteful,
+          waste,
           shop_percent: @shop_percent,
           ribeye_per_kg: @ribeye_per_kg,
         })
@@ -153,7 +160,14 @@ fn Book.expect_listed(self, reply: Reply, entries: [Entry]) {
     at = "breakdowns.{i}"
     expect reply.text_at("{at}.id") == entry.id and reply.text_at("{at}.status") == entry.status()
     expect reply.text_at("{at}.carcass_id") == entry.carcass_id
-    expect reply.json_at("{at}.pieces.0.price_per_kg") == "{entry.ribeye_per_kg}.00"
+    if entry.waste is :everything {
+      expect reply.int_at("{at}.pieces.size") == 0
+      expect reply.json_at("{at}.written_off") == "500.00"
+    } else {
+      expect reply.json_at("{at}.pieces.0.price_per_kg") == "{entry.ribeye_per_kg}.00"
+      expect reply.json_at("{at}.written_off") == "0.00"
+    }
+
     expect reply.json_at("{at}.max_waste_kg") == "{min(entry.shop_percent, 30)}.000"
     expect reply.text_at("{at}.submitted.by") == @ids[Int(entry.author)]
     expect optional_text(reply, "{at}.approved", ".by") == entry.approver.map(it => @ids[Int(it)])
@@ -183,9 +197,9 @@ fn Book.expect_shown_to(self, reader: TestClient) {
 // Two open breakdowns and an uncut carcass, so that every action has something to act on.
 const opening: List<Step> = [
   :act(:mia, :buy),
-  :act(:bo, :cut(0, true)),
+  :act(:bo, :cut(0, :a_gram_more)),
   :act(:mia, :buy),
-  :act(:mia, :cut(0, true)),
+  :act(:mia, :cut(0, :a_gram_more)),
   :act(:mia, :buy),
 ]
 

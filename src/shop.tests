@@ -95,6 +95,9 @@ fn weights(chuck_kg: Str, waste_kg: Str) -> Text {
 pub const at_limit = weights("40", "30")
 pub const over_limit = weights("39.999", "30.001")
 
+// A `side_of_beef` that has spoiled.
+pub const all_waste = `{"pieces":[],"waste_kg":100}`
+
 pub fn cut_up(butcher: TestClient, carcass_id: Str, body: Str) -> Reply {
   butcher.post("/carcasses/{carcass_id}/breakdowns", body)
 }

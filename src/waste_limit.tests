@@ -60,7 +60,7 @@ test "a manager who enters a carcass with a higher limit is still held to the sh
     carcass_id = shop.buy_with_limit("100")
     reply = cut_up(shop.mia, carcass_id, ribeye_and_waste("1", "99"))
     expect reply.text_at("status") == "open" and reply.json_at("max_waste_kg") == "40.000"
-    expect reply.json_at("pieces.0.cost") == "500.00"
+    expect reply.json_at("pieces.0.cost") == "500.00" and reply.json_at("written_off") == "0.00"
     expect shop.bo.get("/carcasses/{carcass_id}").json_at("max_waste_percent") == "100.00"
 
     expect sign_off(shop.mia, reply.text_at("id")).status() == 403
