@@ -7,10 +7,12 @@ import json
 import os
 import random
 import subprocess
+import tarfile
 import urllib.request
 from concurrent.futures import ThreadPoolExecutor
 from decimal import Decimal
 from fractions import Fraction
+from pathlib import Path
 
 PROGRAM, URL = os.environ["PROGRAM"], os.environ["URL"]
 OWNER = {"OWNER_NAME": "olga", "OWNER_PASSWORD": "olga password"}
@@ -100,7 +102,32 @@ try:
     assert call(mia, "POST", f"{path}/approve")["status"] == "closed"
     assert call(mia, "POST", f"{path}/void", {"reason": "🐄" * 1_000})["status"] == "void"
 
+    # The largest loss.
+    write_off = {"pieces": [], "waste_kg": 10_000}
+    lost = call(mia, "POST", f"/carcasses/{booked[0]['carcass_id']}/breakdowns", write_off)
+    assert lost["status"] == "open" and lost["written_off"] == 1_000_000_000
+
     server.terminate()
     assert server.wait(10) == 0, "the server didn't stop cleanly"
+finally:
+    server.kill()
+
+# This has a data folder from the build before the shop had a waste limit (commit ec0fa0b), and
+# that build's reply to GET /breakdowns. Mia wrote all five: one void, one approved, one open, one
+# within its limit, and one that closed with 99% of waste under a carcass's limit of 100%.
+with tarfile.open(Path(__file__).with_name("old-book.tar.gz")) as archive:
+    archive.extractall()
+saved = json.loads(Path("old-book/breakdowns.json").read_text(), parse_float=Decimal)["breakdowns"]
+as_before = [entry | {"written_off": 0} for entry in saved]
+
+server = start({"DATA": "old-book/data"})
+try:
+    olga = log_in("olga")
+    assert call(olga, "GET", "/waste-limit") == {"max_waste_percent": 100, "set": None}
+    assert call(olga, "GET", "/breakdowns")["breakdowns"] == as_before
+
+    call(olga, "PUT", "/waste-limit", {"max_waste_percent": 10})
+    assert call(olga, "GET", "/breakdowns")["breakdowns"] == as_before
+    assert all_open(olga) == {it["id"]: it for it in as_before if it["status"] == "open"}
 finally:
     server.kill()
