@@ -103,6 +103,10 @@ pub fn of(id: Str, entry: Breakdown) -> BreakdownView {
     result.waste_kg > result.max_waste_kg or result.pieces.size == 0
   }
 
+  claim if result.status is :closed and result.approved is none {
+    result.waste_kg <= result.max_waste_kg and result.written_off == 0
+  }
+
   // An entry that couldn't be shown would break every list that it's in, and can't be removed.
   claim never panics
 

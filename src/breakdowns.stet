@@ -12,7 +12,7 @@ import ./breakdown_view { BreakdownView }
 import ./carcass { Carcass }
 import ./costing { Costing, Piece }
 import ./paging { PageSize, WantedPage }
-import ./product { ProductCode }
+import ./product { Price, ProductCode }
 import ./stamp { Voiding, VoidRequest }
 import ./state { database, State }
 
@@ -46,6 +46,11 @@ spec fn are_as_weighed(pieces: [Piece], weighed: [Weighed]) -> Bool {
 fn at_current_prices(state: State, weighed: [Weighed]) -> List<Piece> {
   claim succeeds == are_priced(state, weighed)
   claim if succeeds { are_as_weighed(result, weighed) }
+  claim if succeeds {
+    every piece in result {
+      state.prices.row(piece.product) == Price { kind: piece.kind, per_kg: piece.price_per_kg }
+    }
+  }
 
   var pieces = List<Piece>()
   for at, line in weighed {

@@ -135,6 +135,13 @@ pub State is saved_state.Stored {
           new.costing.is_fair()
         }
       }
+
+      // The harm: a big loss goes into the book with nobody asked to look.
+      proved require every id: Text {
+        if before.breakdowns.row(id) is none and breakdowns.row(id) is some(new) {
+          new.status() is :open or after.is_small_loss(new)
+        }
+      }
     }
 
     breakdowns_stay = breakdowns.all_changes(before.breakdowns, (_, was, now) => {
@@ -184,6 +191,15 @@ pub State is saved_state.Stored {
 }
 
 fn is_signed(stamp: Stamp, tx: Tx) -> Bool { stamp.by == tx.user_id and stamp.at == tx.now }
+
+// Whether something can be sold, and the waste is within both the carcass's limit and the shop's.
+spec fn State.is_small_loss(self, entry: Breakdown) -> Bool {
+  carcass = @carcasses.row(entry.carcass_id) else return false
+  waste = entry.costing.waste_kg.units * 10_000
+  entry.costing.pieces.size > 0
+    and waste <= carcass.max_waste_percent.units * carcass.kg.units
+    and waste <= @shop_limit.max_waste_percent.units * carcass.kg.units
+}
 
 fn State.agrees_with(self, entry: Breakdown) -> Bool {
   carcass = @carcasses.get(entry.carcass_id) else return false
