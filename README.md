@@ -61,9 +61,9 @@ like `{"error": "weights_differ", "message": "…"}`. To retry a write safely, s
 `Idempotency-Key` header, and use a new key for each new write. A repeat of adding staff or resetting
 a password gets 409 `already_done` in place of the first reply.
 
-**Waste limits.** A breakdown is held to the lower of its carcass's limit and the shop's, as they are
-when it's submitted, and `max_waste_kg` shows that limit. With more waste than that, it stays `open`
-until a manager other than its author approves or voids it.
+**Waste limits.** A breakdown is held to the lower of its carcass's limit and the shop's, as they
+are when it's submitted, and `max_waste_kg` shows that limit. With more waste than that, it stays
+`open` until a manager other than its author approves or voids it.
 
 **Write-offs.** If a whole carcass is lost, submit `"pieces": []` with its weight as `waste_kg`. That
 always starts `open`, whatever the limits, and its `written_off` is the whole cost. A breakdown that
@@ -79,18 +79,26 @@ submitted again. For a wrong carcass, void its breakdown and then the carcass, a
 and its `OWNER_PASSWORD`. That adds an owner who can disable, demote or reset any earlier one. After
 a theft, check `GET /staff` too, since the thief may have added people or reset their passwords.
 
+**Going back.** Don't run a build from before the shop's limit on a book where it has been set, or
+that has a write-off. That build usually refuses to start, but it would show the write-off of a
+carcass that cost nothing as closed.
+
 ## What's proved
 **Of the book,** for every input and every route, including any that's added later:
-- A breakdown's pieces and waste add up to its carcass's weight, and the pieces' costs to its cost.
-  No piece's cost is negative.
+- A breakdown's pieces and waste add up to its carcass's weight. If it has a piece, the pieces'
+  costs add up to the carcass's. No piece's cost is negative.
 - Each piece's cost is less than a cent from its exact share by weight times price, at the prices
   listed when it was submitted, and the leftover cents go exactly where the rule above says.
-- A breakdown is open exactly when its waste is over the limit and it's neither approved nor void.
-  It always names its author, and only a manager other than them can approve or void an open one.
-- Carcasses and breakdowns are never removed or changed, by a later price or anything else, except
-  to add an approval or a void mark, which names who gave it and can't be taken off.
+- A breakdown's limit is the lower of its carcass's and the shop's when it was submitted. One that's
+  over either, or has no piece, starts open.
+- A breakdown is open exactly when it's over its limit or has no piece, and is neither approved nor
+  void. It always names its author, and only a manager other than them can approve or void an open
+  one.
+- Carcasses and breakdowns are never removed or changed, by a later price, a later limit or anything
+  else, except to add an approval or a void mark, which names who gave it and can't be taken off.
 - No change gives a carcass a second breakdown that isn't void.
 - Only a manager changes prices or carcasses.
+- Only an owner changes the shop's limit, and it names who last changed it and when.
 
 **Of staff,** for every route too:
 - Only an owner adds staff, changes a role, disables or enables someone, or resets a password, and
@@ -99,14 +107,15 @@ a theft, check `GET /staff` too, since the thief may have added people or reset 
 - Every route but `POST /login` and `GET /healthz` needs a signed-in caller.
 
 **Of submitting a breakdown,** for every request that has been read: it's accepted exactly when its
-carcass isn't void and has no breakdown that counts, it has a piece, every product has a price and
-the weights add up. The entry then has the products and weights that were sent, in order.
+carcass isn't void and has no breakdown that counts, every product has a price and the weights add
+up. The entry then has the products and weights that were sent, in order.
 
 **Of how an entry is shown,** for every saved entry:
 - The yield is the cuts' and trim's share of the carcass, rounded half up, and the waste percentage
   is 100 less that. Sale values and costs per kg are rounded half up too.
 - The cut and trim totals are exact, and with the waste they make up the carcass. `max_waste_kg` is
   the most whole grams that are within the limit.
+- The pieces' costs plus `written_off` are what we paid, and `written_off` is 0 if there's a piece.
 - A breakdown's status, weights and costs, each piece's product, kind and price, and who submitted,
   approved or voided it, when and why, are the saved ones. So are a carcass's own fields.
 
@@ -114,17 +123,19 @@ the weights add up. The entry then has the products and weights that were sent, 
 groups are about the functions that build an entry and a reply, so it's only tested that a route
 calls them with the right entry, and saves or sends their answer. Only showing a breakdown is proved
 never to panic. Nothing can show that two accounts are two people, and whoever starts the server can
-add an owner. The waste limit is the carcass's own, so a manager who enters one with a high limit
-needs nobody's approval to cut it.
+add an owner. Until an owner lowers the shop's limit from 100%, a manager who enters a carcass with
+a high limit needs nobody's approval to cut it. Nor can anything show that the weights are true, or
+that a carcass which one manager voids was really a typo or sent back.
 
 **Also checked as the server runs.** Before each change is saved, it's checked against the rules on
-who may change the book and how, and against its carcass and the price list. A breakdown's totals are
-checked when it's read from the disk. Which piece gets which cents, and the rules on staff, have no
-such second check.
+who may change the book and how, and against its carcass, the shop's limit and the price list. A
+breakdown's totals are checked when it's read from the disk. Which piece gets which cents, and the
+rules on staff, have no such second check.
 
-**Only tested:** that prices, carcasses and reasons are saved as sent; that a manager's valid
-approval or voiding is saved; that routes refuse with the right error; lists, and a carcass's
-`breakdown_id`; that staff get the role that the owner chose; that a new role, a new password or
-being disabled applies at once; that only a later owner can shut out an owner; simultaneous
-requests; retries; and surviving crashes. src/model.tests compares the server with a plain model,
-and test/run.py sends it the largest breakdowns.
+**Only tested:** that prices, carcasses, reasons and the shop's limit are saved as sent, and that
+the limit is shown as saved; that a manager's valid approval or voiding is saved; that routes refuse
+with the right error; lists, and a carcass's `breakdown_id`; that staff get the role that the owner
+chose; that a new role, a new password or being disabled applies at once; that only a later owner
+can shut out an owner; simultaneous requests; retries; and surviving crashes. src/model.tests
+compares the server with a plain model, and test/run.py sends it the largest breakdowns, and opens a
+book that was saved before the shop had a limit.
