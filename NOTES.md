@@ -14,7 +14,7 @@ None.
 4. A price change never alters a breakdown that's in the book.
 5. No carcass's cost is counted twice: it has at most one breakdown that isn't void.
 6. Nothing is erased from the book. A mistake is voided, with who did it, when and why.
-7. Only staff see the book, and only managers enter carcasses and set prices.
+7. Only staff see the book, and only managers enter carcasses, set prices and read reports.
 8. Only an owner adds staff, changes a role, disables or enables someone, or resets a password. No
    request makes another owner.
 9. What's shown is what's in the book, and the yield is the cuts' and trim's share of the carcass.
@@ -22,6 +22,12 @@ None.
     by nobody else.
 11. Only an owner changes the shop's waste limit, and no change to it alters a breakdown that's in
     the book.
+12. A report adds up, to the gram and the cent. Uncut, open and closed make bought, and the groups
+    make the total. Cuts, trim and waste make the closed weight, and the products' costs plus what's
+    written off make the closed cost.
+13. Each carcass that a report covers counts exactly once. A void carcass counts nowhere, and no void
+    or open breakdown adds to a yield, a margin or a product.
+14. No change to a price or a waste limit alters a report.
 
 ## Other rules
 - One server keeps one shop's book, in one currency.
@@ -48,6 +54,16 @@ None.
 - Only an owner adds staff and resets passwords, and is trusted not to use another's account.
 - A later owner ranks above an earlier one, and can disable, demote or reset them.
 - Staff are disabled and never removed. An owner can't disable or demote themselves.
-- Carcasses and breakdowns are listed newest first, and prices by code.
+- A supplier or a species is any text that has the form of a product's code. There's no list of them.
+- A purchase date is from 2000-01-01 through the day after its entry, in UTC. A carcass that has none
+  was bought on the UTC date of its entry. Sending null for a supplier, a species or a purchase date
+  is the same as leaving it out.
+- A breakdown's sale value adds its pieces' rounded sale values, and a report adds what the
+  breakdowns show. A report's ratios come from its sums, with a half going away from zero.
+- In the query of a report or of the list of carcasses, an empty filter such as `supplier=` is a bad
+  value. `first` and `last` may be any dates. Only a report refuses a name that it doesn't know.
+- A report is never paged or cut short. Its products and groups are in the order of their bytes, so
+  `a-10` comes before `a-2`.
+- Carcasses and breakdowns are listed newest first by entry, and prices by code.
 - Limits: 10,000 kg and a cost of 0 to 1,000,000,000 for a carcass, 1,000,000 for a price per kg,
   1,000 pieces in a breakdown, 200 characters in a label and 1,000 in a reason.
