@@ -1,10 +1,16 @@
 // A carcass as a manager entered it.
+import time { Date }
 import unicode
 import ./amounts { Cost, WasteLimit, Weight }
+import ./product { ProductCode }
 import ./stamp { Stamp, Voiding }
 
 pub type Label = Text
   where not unicode.trim(it).is_empty() and it.char_count() <= 200, "must be 1 to 200 characters"
+
+// These are spelled as a product's code is, so that a report can't split "Hill" from "hill".
+pub type Supplier = ProductCode
+pub type Species = ProductCode
 
 pub data Carcass {
   label: Label,
@@ -13,4 +19,15 @@ pub data Carcass {
   max_waste_percent: WasteLimit,
   entered: Stamp,
   voided: Voiding? = none,
+  supplier: Supplier? = none,
+  species: Species? = none,
+  bought_on: Date? = none,  // This is none if the manager gave no date, so read `purchase_date`.
+}
+
+pub fn Carcass.purchase_date(self) -> Date { @bought_on else time.date(@entered.at) }
+
+// Tomorrow is allowed, since it's already that day in a shop that's east of UTC.
+pub fn Carcass.has_possible_date(self) -> Bool {
+  date = @bought_on else return true
+  date.year >= 2000 and date.day_number() <= time.date(@entered.at).day_number() + 1
 }

@@ -1,11 +1,12 @@
 // The routes for carcasses.
 import error
 import json { Json }
+import time { Date }
 import server/http { Created, Reply, Request, Response, SignedIn, Staff }
 import server/verbs { Verbs }
 import ./access
 import ./amounts { Cost, WasteLimit, Weight }
-import ./carcass { Carcass, Label }
+import ./carcass { Carcass, Label, Species, Supplier }
 import ./paging { WantedPage }
 import ./stamp { Stamp, Voiding, VoidingView, VoidRequest }
 import ./state { database, State }
@@ -21,6 +22,9 @@ pub fn add_routes(edit router: http.Router<Text>) {
 data CarcassView {
   id: Text,
   label: Text,
+  supplier: Text?,
+  species: Text?,
+  bought_on: Date,
   kg: Weight,
   cost: Cost,
   max_waste_percent: WasteLimit,
@@ -33,14 +37,19 @@ CarcassView is Json { writes_null = true }
 
 fn view(state: State, id: Str, carcass: Carcass) -> CarcassView {
   claim result.id == id and result.label == carcass.label
+  claim result.supplier == carcass.supplier and result.species == carcass.species
+  claim result.bought_on == (carcass.bought_on else time.date(carcass.entered.at))
   claim result.kg == carcass.kg and result.cost == carcass.cost
   claim result.max_waste_percent == carcass.max_waste_percent
   claim result.entered == carcass.entered and stamp.shows(result.voided, carcass.voided)
 
-  Carcass { label, kg, cost, max_waste_percent, entered, voided } = carcass
+  Carcass { label, kg, cost, max_waste_percent, entered, voided, supplier, species, .. } = carcass
   CarcassView {
     id,
     label,
+    supplier,
+    species,
+    bought_on: carcass.purchase_date(),
     kg,
     cost,
     max_waste_percent,
@@ -50,13 +59,27 @@ fn view(state: State, id: Str, carcass: Carcass) -> CarcassView {
   }
 }
 
-data NewCarcass is Json { label: Label, kg: Weight, cost: Cost, max_waste_percent: WasteLimit }
+data NewCarcass is Json {
+  label: Label,
+  kg: Weight,
+  cost: Cost,
+  max_waste_percent: WasteLimit,
+  supplier: Supplier?,
+  species: Species?,
+  bought_on: Date?,
+}
 
 fn enter(caller: Staff<Text>, request: Request, new: NewCarcass) -> Response {
   database.write(request, caller, (state, tx) => {
     access.check_manager(tx)
-    NewCarcass { label, kg, cost, max_waste_percent } = new
-    carcass = Carcass { label, kg, cost, max_waste_percent, entered: stamp.of(tx) }
+    NewCarcass { label, kg, cost, max_waste_percent, supplier, species, bought_on } = new
+    entered = stamp.of(tx)
+    carcass = Carcass { label, kg, cost, max_waste_percent, entered, supplier, species, bought_on }
+    if not carcass.has_possible_date() {
+      out_of_range = error.bad_request("must be from 2000-01-01 through tomorrow in UTC")
+      fail error.with_field(out_of_range, "bought_on")
+    }
+
     id = tx.new_id()
     state.carcasses.insert(id, carcass)
     Created(view(state, id, carcass)).respond()

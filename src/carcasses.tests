@@ -1,5 +1,5 @@
 import tasks
-import server/scenarios { anonymous }
+import server/scenarios { anonymous, wait }
 import ./shop { at_limit, cut_up, side_of_beef, strike_out, with_shop }
 
 with scenarios
@@ -45,6 +45,63 @@ test "a carcass with a bad field is refused" {
       reply = shop.mia.post("/carcasses", side_of_beef.replace(good, bad))
       expect reply.status() == 400 and reply.text_at("field") == field
     }
+  })
+}
+
+fn with_field(name: Str, value: Str) -> Text {
+  side_of_beef.replace("}", ",\"{name}\":\"{value}\"}")
+}
+
+// A scene starts on 2027-03-01, just after 09:00 UTC.
+test "a carcass shows its supplier, species and purchase date, or else null and the day of entry" {
+  with_shop(shop => {
+    bought = `"supplier":"hill","species":"beef","bought_on":"2026-03-01"`
+    full = shop.mia.post("/carcasses", side_of_beef.replace("}", ",{bought}}"))
+    nulls = side_of_beef.replace("}", `,"supplier":null,"species":null,"bought_on":null}`)
+    plain = [shop.buy(), shop.mia.post("/carcasses", nulls).text_at("id")]
+
+    wait(48h)
+    expect full.contains(bought)
+      and shop.bo.get("/carcasses/{full.text_at("id")}").body == full.body
+    for id in plain {
+      expect shop.bo.get("/carcasses/{id}")
+        .contains(`"supplier":null,"species":null,"bought_on":"2027-03-01"`)
+    }
+  })
+}
+
+test "a bad supplier, species or purchase date is refused, and nothing is saved" {
+  with_shop(shop => {
+    mistakes = [
+      ("supplier", "Hill Farm"),
+      ("supplier", ""),
+      ("species", "Beef"),
+      ("bought_on", "2026-02-29"),
+      ("bought_on", "2026-3-1"),
+      ("bought_on", "1999-12-31"),
+      ("bought_on", "2027-03-03"),
+      ("bought_on", "9999-12-31"),
+    ]
+
+    for (field, bad) in mistakes {
+      reply = shop.mia.post("/carcasses", with_field(field, bad))
+      expect reply.status() == 400 and reply.text_at("field") == field
+    }
+
+    expect shop.bo.get("/carcasses").int_at("carcasses.size") == 0
+  })
+}
+
+test "a purchase date may be from 2000 through tomorrow, which begins at midnight UTC" {
+  with_shop(shop => {
+    for date in ["2000-01-01", "2027-03-02"] {
+      expect shop.mia.post("/carcasses", with_field("bought_on", date)).text_at("bought_on") == date
+    }
+
+    wait(14h + 55m)
+    expect shop.mia.post("/carcasses", with_field("bought_on", "2027-03-03")).status() == 400
+    wait(5m)
+    expect shop.mia.post("/carcasses", with_field("bought_on", "2027-03-03")).status() == 201
   })
 }
 

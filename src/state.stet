@@ -102,6 +102,16 @@ pub State is saved_state.Stored {
     kept_carcasses = tx.keeps_rule("a carcass stays as it was entered", carcasses_stay)
     proved require kept_carcasses
 
+    dates_are_possible = carcasses.all_changes(before.carcasses, (_, was, now) => {
+      match (was, now) {
+        (none, some(new)) => new.has_possible_date()
+        _ => true
+      }
+    })
+
+    kept_dates = tx.keeps_rule("a purchase date is from 2000 through tomorrow", dates_are_possible)
+    proved require kept_dates
+
     voided_uncut = carcasses.all_changes(before.carcasses, (id, was, now) => {
       if now?.voided == was?.voided { return true }
       mark = now?.voided else return false

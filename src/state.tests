@@ -1,5 +1,6 @@
 // These tests break each rule in `State.rules` on purpose. The routes never do, so nothing else
 // would notice if a rule were weakened or removed.
+import time { Date }
 import ./amounts { Cost, PricePerKg, Weight }
 import ./costing { Piece }
 import ./stamp { Voiding }
@@ -69,7 +70,7 @@ test "only a manager enters a carcass, in their own name" {
 
 test "a carcass stays as it was entered" {
   expect broken_rule(stocked(), "mia", :manager, state => {
-    match each(0..8) {
+    match each(0..11) {
       0 => state.carcasses.remove("c")
       1 => state.carcasses.put("c", Carcass { ..beef(), cost: 400 })
       2 => state.carcasses.put("c", Carcass { ..beef(), kg: 90 })
@@ -77,9 +78,24 @@ test "a carcass stays as it was entered" {
       4 => state.carcasses.put("c", Carcass { ..beef(), entered: by("max") })
       5 => state.carcasses.put("new", Carcass { ..beef(), entered: backdated("mia") })
       6 => state.carcasses.put("new", Carcass { ..beef(), voided: mark("mia") })
+      7 => state.carcasses.put("c", Carcass { ..beef(), supplier: "hill" })
+      8 => state.carcasses.put("c", Carcass { ..beef(), species: "lamb" })
+      9 => state.carcasses.put("c", Carcass { ..beef(), bought_on: Date.of(2026, 3, 1) })
       else => state.carcasses.put("c", Carcass { ..beef(), max_waste_percent: 90 })
     }
   }) == "a carcass stays as it was entered"
+}
+
+fn rule_against_buying(date: Date?) -> Text? {
+  carcass = Carcass { ..beef(), bought_on: date }
+  broken_rule(State {}, "mia", :manager, state => state.carcasses.put("c", carcass))
+}
+
+test "a purchase date is from 2000 through tomorrow" {
+  today = time.date(noon)
+  expect rule_against_buying(each(Date.of(2000, 1, 1), today.plus_days(1))) is none
+  expect rule_against_buying(each(Date.of(1999, 12, 31), today.plus_days(2)))
+    == "a purchase date is from 2000 through tomorrow"
 }
 
 // Bo's breakdown of "c", whose waste is over the limit.
