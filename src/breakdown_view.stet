@@ -1,5 +1,5 @@
 // A breakdown as clients see it. Percentages, sale values and costs per kg are rounded here, for
-// people to read, and nothing is decided by them.
+// people to read and for reports to add up, and nothing is decided by them.
 import json { Json }
 import ./amounts { Kg, Money, Percent, Weight }
 import ./breakdown { Breakdown, Status }
@@ -30,6 +30,8 @@ pub data BreakdownView {
   waste_percent: Percent,
   cost: Money,
   written_off: Money,
+  sale_value: Money,
+  margin: Money,
   pieces: List<PieceView>,
   submitted: Stamp,
   approved: Stamp?,
@@ -93,6 +95,9 @@ pub fn of(id: Str, entry: Breakdown) -> BreakdownView {
       and is_rounded(shown.cost_per_kg.units, shown.cost.units * 1_000, shown.kg.units)
   }
 
+  claim result.sale_value.units == result.pieces.sum(shown => shown.sale_value.units)
+  claim result.margin.units == result.sale_value.units - result.cost.units
+
   // The harm: a butcher who checks the figures by hand finds that they disagree.
   claim result.cuts_kg.units + result.trim_kg.units + result.waste_kg.units
     == result.carcass_kg.units
@@ -112,6 +117,9 @@ pub fn of(id: Str, entry: Breakdown) -> BreakdownView {
 
   figures = entry.costing
   yield_percent = percent_of(figures.carcass_kg - figures.waste_kg, figures.carcass_kg)
+  shown_pieces =
+    List.filled_by(figures.pieces.size, i => piece_view(figures.pieces[i], figures.shares[i]))
+  sale_value = shown_pieces.sum(shown => shown.sale_value)
   BreakdownView {
     id,
     carcass_id: entry.carcass_id,
@@ -125,10 +133,9 @@ pub fn of(id: Str, entry: Breakdown) -> BreakdownView {
     waste_percent: Percent(100) - yield_percent,
     cost: figures.cost,
     written_off: figures.written_off(),
-    pieces: List.filled_by(
-      figures.pieces.size,
-      i => piece_view(figures.pieces[i], figures.shares[i]),
-    ),
+    sale_value,
+    margin: sale_value - figures.cost,
+    pieces: shown_pieces,
     submitted: entry.submitted,
     approved: entry.approved,
     voided: entry.voided.map(mark => mark.view()),

@@ -47,6 +47,13 @@ test sale_value {
   10_000, 1_000_000 => 10_000_000_000
 }
 
+test "a breakdown's sale value adds its pieces' as they're shown, and its margin may be negative" {
+  // Each piece is worth exactly 32.425, so rounding their sum would give 64.85.
+  pieces = [piece(:cut, 2.5, 12.97), piece(:trim, 2.5, 12.97)]
+  expect shown(pieces, 1, cost: 60).sale_value == 64.86
+  expect shown(pieces, 1, cost: 60).margin == 4.86 and shown(pieces, 1, cost: 70).margin == -5.14
+}
+
 fn cost_per_kg(kg: Weight, cost: Cost) -> Money {
   shown([piece(:cut, kg)], 0, cost).pieces[0].cost_per_kg
 }

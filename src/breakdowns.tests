@@ -15,6 +15,7 @@ test "a butcher sees the yield and what each piece cost" {
       `"cuts_kg":50.000,"trim_kg":20.000,"waste_kg":30.000,"max_waste_kg":30.000`
     )
     expect reply.contains(`"yield_percent":70.00,"waste_percent":30.00,"cost":500.00`)
+    expect reply.contains(`"sale_value":800.00,"margin":300.00`)
     expect reply.contains(
       `"price_per_kg":30.00,"sale_value":300.00,"cost":187.50,"cost_per_kg":18.75`
     )
@@ -248,7 +249,9 @@ test "a carcass that's all waste is written off, approved by another manager, an
     reply = cut_up(shop.mia, carcass_id, all_waste)
     expect reply.status() == 201 and reply.text_at("status") == "open"
     expect reply.contains(`"max_waste_kg":100.000,"yield_percent":0.00,"waste_percent":100.00`)
-    expect reply.contains(`"cost":500.00,"written_off":500.00,"pieces":[]`)
+    expect reply.contains(
+      `"cost":500.00,"written_off":500.00,"sale_value":0.00,"margin":-500.00,"pieces":[]`
+    )
 
     id = reply.text_at("id")
     path = "/breakdowns/{id}"

@@ -74,6 +74,12 @@ def all_open(token):
     return {entry["id"]: entry for entry in found}
 
 
+def with_later_fields(entry):
+    """A breakdown that an older build showed, with the fields that have been added since."""
+    sale_value = sum(piece["sale_value"] for piece in entry["pieces"])
+    return {"written_off": 0, "sale_value": sale_value, "margin": sale_value - entry["cost"]} | entry
+
+
 without_owner = subprocess.run([PROGRAM], capture_output=True, timeout=30)
 assert without_owner.returncode == 2 and b"OWNER_NAME" in without_owner.stderr, without_owner
 
@@ -118,7 +124,7 @@ finally:
 with tarfile.open(Path(__file__).with_name("old-book.tar.gz")) as archive:
     archive.extractall()
 saved = json.loads(Path("old-book/breakdowns.json").read_text(), parse_float=Decimal)["breakdowns"]
-as_before = [entry | {"written_off": 0} for entry in saved]
+as_before = [with_later_fields(entry) for entry in saved]
 
 server = start({"DATA": "old-book/data"})
 try:
