@@ -2,6 +2,7 @@
 import time { Date }
 import unicode
 import ./amounts { Cost, WasteLimit, Weight }
+import ./breakdown { Breakdown }
 import ./product { ProductCode }
 import ./stamp { Stamp, Voiding }
 
@@ -22,6 +23,18 @@ pub data Carcass {
   supplier: Supplier? = none,
   species: Species? = none,
   bought_on: Date? = none,  // This is none if the manager gave no date, so read `purchase_date`.
+}
+
+pub type Status = uncut | open | closed | void
+
+// `standing` is its breakdown that isn't void.
+pub fn Carcass.status(self, standing: Breakdown?) -> Status {
+  if @voided is not none { return :void }
+  match standing?.status() {
+    none | some(:void) => :uncut
+    some(:open) => :open
+    some(:closed) => :closed
+  }
 }
 
 pub fn Carcass.purchase_date(self) -> Date { @bought_on else time.date(@entered.at) }

@@ -6,7 +6,8 @@ import server/http { Created, Reply, Request, Response, SignedIn, Staff }
 import server/verbs { Verbs }
 import ./access
 import ./amounts { Cost, WasteLimit, Weight }
-import ./carcass { Carcass, Label, Species, Supplier }
+import ./carcass { Carcass, Label, Species, Status, Supplier }
+import ./carcass_filter { Filter }
 import ./paging { WantedPage }
 import ./stamp { Stamp, Voiding, VoidingView, VoidRequest }
 import ./state { database, State }
@@ -22,6 +23,7 @@ pub fn add_routes(edit router: http.Router<Text>) {
 data CarcassView {
   id: Text,
   label: Text,
+  status: Status,
   supplier: Text?,
   species: Text?,
   bought_on: Date,
@@ -44,9 +46,11 @@ fn view(state: State, id: Str, carcass: Carcass) -> CarcassView {
   claim result.entered == carcass.entered and stamp.shows(result.voided, carcass.voided)
 
   Carcass { label, kg, cost, max_waste_percent, entered, voided, supplier, species, .. } = carcass
+  standing = state.breakdown_of(id)
   CarcassView {
     id,
     label,
+    status: carcass.status(standing.map(((_, entry)) => entry)),
     supplier,
     species,
     bought_on: carcass.purchase_date(),
@@ -55,7 +59,7 @@ fn view(state: State, id: Str, carcass: Carcass) -> CarcassView {
     max_waste_percent,
     entered,
     voided: voided.map(mark => mark.view()),
-    breakdown_id: state.breakdown_of(id),
+    breakdown_id: standing.map(((breakdown_id, _)) => breakdown_id),
   }
 }
 
@@ -89,10 +93,25 @@ fn enter(caller: Staff<Text>, request: Request, new: NewCarcass) -> Response {
 data CarcassList { carcasses: List<CarcassView>, next: Text? }
 CarcassList is Json { writes_null = true }
 
-fn list(_: SignedIn<Text>, request: Request, wanted: WantedPage) -> CarcassList {
+data WantedStatus { status: Status? }
+WantedStatus is http.Query { null_is_none = false }
+
+fn list(
+  _: SignedIn<Text>,
+  request: Request,
+  filter: Filter,
+  only: WantedStatus,
+  wanted: WantedPage,
+) -> CarcassList {
+  filter.check_dates()
   database.read(request, state => {
     newest_first = state.carcasses.all().reversed()
-    page = newest_first.page(wanted.from, wanted.limit, (id, carcass) => view(state, id, carcass))
+    page = newest_first.page(wanted.from, wanted.limit, (id, carcass) => {
+      if not filter.matches(carcass) { return none }
+      shown = view(state, id, carcass)
+      if only.status is none or only.status == shown.status { shown } else { none }
+    })
+
     CarcassList { carcasses: page.items, next: page.next }
   })
 }

@@ -38,9 +38,9 @@ pub type State {
 
 pub State is store.Tables
 
-// Returns the id of the carcass's breakdown that isn't void.
-pub fn State.breakdown_of(self, carcass_id: Str) -> Text? {
-  @breakdowns.find(it => it.standing, carcass_id).map(((id, _)) => id)
+// Returns the carcass's breakdown that isn't void, with its id.
+pub fn State.breakdown_of(self, carcass_id: Str) -> (Text, Breakdown)? {
+  @breakdowns.find(it => it.standing, carcass_id)
 }
 
 // Whether the carcass is in the book and isn't void, and any breakdowns that it has are void.
