@@ -33,6 +33,7 @@ import ./access { Role }
 import ./breakdowns
 import ./carcasses
 import ./prices
+import ./reports
 import ./staff
 import ./state { database }
 import ./waste_limit
@@ -63,6 +64,7 @@ fn add_routes(edit router: http.Router<Text>) {
   waste_limit.add_routes(edit router)
   carcasses.add_routes(edit router)
   breakdowns.add_routes(edit router)
+  reports.add_routes(edit router)
   router.health("/healthz", () => true)
 }
 

@@ -1,7 +1,7 @@
 // The owner's worked example of a month's buying, whose figures were added up by hand.
 import json
 import server/scenarios { Reply, TestClient }
-import ./shop { Shop, cut_up, set_price, strike_out, with_shop }
+import ./shop { Shop, cut_up, set_price, sign_off, strike_out, with_shop }
 
 with scenarios
 
@@ -91,5 +91,50 @@ test "a filtered list of carcasses has each one on one page" {
     }
 
     expect pages == ["F", "E", "B", "A"]
+  })
+}
+
+// Bought, uncut, open and closed.
+fn parts(report: Reply, at: Str = "total") -> List<Text> {
+  ["bought", "uncut", "open", "closed"].map(part => {
+    figures(report, "{at}.{part}.", "carcasses kg cost")
+  })
+}
+
+fn closed(report: Reply, names: Str) -> Text { figures(report, "total.closed.", names) }
+
+const sums = "cuts_kg trim_kg waste_kg written_off sale_value margin"
+const ratios = "yield_percent margin_percent cost_per_salable_kg"
+
+test "a month's report counts only closed breakdowns as results" {
+  with_march((shop, _) => {
+    report = shop.mia.get("/report?{in_march}")
+    expect parts(report)
+      == ["4 352.400 2141.10", "1 80.000 300.00", "1 20.000 160.00", "2 252.400 1681.10"]
+    expect closed(report, sums) == "130.010 52.390 70.000 0.00 4362.27 2681.17"
+    expect closed(report, ratios) == "72.27 61.46 9.22"
+  })
+}
+
+test "a write-off counts once it's approved" {
+  with_march((shop, cut) => {
+    expect sign_off(shop.mia, cut.c.text_at("id")).status() == 200
+    report = shop.mia.get("/report?{in_march}")
+    expect parts(report)
+      == ["4 352.400 2141.10", "1 80.000 300.00", "0 0.000 0.00", "3 272.400 1841.10"]
+    expect closed(report, sums) == "130.010 52.390 90.000 160.00 4362.27 2521.17"
+    expect closed(report, ratios) == "66.96 57.79 10.09"
+
+    lamb = shop.mia.get("/report?species=lamb")
+    expect closed(lamb, "margin {ratios}") == "-160.00 0.00 null null"
+  })
+}
+
+test "a report on nothing has sums of 0 and no ratios" {
+  with_march((shop, _) => {
+    report = shop.mia.get("/report?supplier=nobody")
+    expect parts(report) == List.filled(4, "0 0.000 0.00")
+    expect closed(report, sums) == "0.000 0.000 0.000 0.00 0.00 0.00"
+    expect closed(report, ratios) == "null null null"
   })
 }
