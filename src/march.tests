@@ -1,7 +1,7 @@
 // The owner's worked example of a month's buying, whose figures were added up by hand.
 import json
-import server/scenarios { Reply, TestClient }
-import ./shop { Shop, cut_up, set_price, sign_off, strike_out, with_shop }
+import server/scenarios { Reply, TestClient, kill, start }
+import ./shop { Shop, cut_up, set_limit, set_price, sign_off, strike_out, with_shop }
 
 with scenarios
 
@@ -103,6 +103,10 @@ fn parts(report: Reply, at: Str = "total") -> List<Text> {
 
 fn closed(report: Reply, names: Str) -> Text { figures(report, "total.closed.", names) }
 
+fn products(report: Reply) -> List<Text> {
+  rows(report, "products", "product kg cost sale_value cost_per_kg yield_percent")
+}
+
 const sums = "cuts_kg trim_kg waste_kg written_off sale_value margin"
 const ratios = "yield_percent margin_percent cost_per_salable_kg"
 
@@ -113,6 +117,8 @@ test "a month's report counts only closed breakdowns as results" {
       == ["4 352.400 2141.10", "1 80.000 300.00", "1 20.000 160.00", "2 252.400 1681.10"]
     expect closed(report, sums) == "130.010 52.390 70.000 0.00 4362.27 2681.17"
     expect closed(report, ratios) == "72.27 61.46 9.22"
+    expect products(report)
+      == ["beef-trim 52.390 100.50 261.95 1.92 20.76", "ribeye 130.010 1580.60 4100.32 12.16 51.51"]
   })
 }
 
@@ -124,9 +130,41 @@ test "a write-off counts once it's approved" {
       == ["4 352.400 2141.10", "1 80.000 300.00", "0 0.000 0.00", "3 272.400 1841.10"]
     expect closed(report, sums) == "130.010 52.390 90.000 160.00 4362.27 2521.17"
     expect closed(report, ratios) == "66.96 57.79 10.09"
+    expect products(report)[1] == "ribeye 130.010 1580.60 4100.32 12.16 47.73"
 
     lamb = shop.mia.get("/report?species=lamb")
-    expect closed(lamb, "margin {ratios}") == "-160.00 0.00 null null"
+    expect closed(lamb, "margin {ratios}") == "-160.00 0.00 null null" and products(lamb).is_empty()
+  })
+}
+
+test "a correction alters a report, and a price, a limit or a restart doesn't" {
+  with_march((shop, cut) => {
+    expect sign_off(shop.mia, cut.c.text_at("id")).status() == 200
+    path = "/report?{in_march}"
+    before = shop.mia.get(path)
+    expect set_price(shop.mia, "ribeye", "cut", "40").status() == 200
+    expect set_price(shop.mia, "beef-trim", "cut", "5").status() == 200
+    expect set_limit(shop.olga, "35").status() == 200
+    expect shop.mia.get(path).body == before.body
+    kill()
+    start([])
+    expect shop.mia.get(path).body == before.body
+
+    expect strike_out(shop.mia, "/breakdowns/{cut.a.text_at("id")}").status() == 200
+    voided = shop.mia.get(path)
+    expect parts(voided)
+      == ["4 352.400 2141.10", "2 180.000 800.00", "0 0.000 0.00", "2 172.400 1341.10"]
+    expect closed(voided, "yield_percent") == "65.20"
+
+    expect cut_up(shop.bea, cut.a.text_at("carcass_id"), weights_of_a).status() == 201
+    corrected = shop.mia.get(path)
+    expect parts(corrected) == parts(before)
+    expect closed(corrected, "cuts_kg trim_kg sale_value") == "150.010 32.390 4862.27"
+    expect rows(corrected, "products", "product kg cost")
+      == ["beef-trim 52.390 93.06", "ribeye 130.010 1588.04"]
+
+    expect shop.mia.delete("/prices/ribeye").status() == 204
+    expect shop.mia.get(path).body == corrected.body
   })
 }
 
@@ -135,6 +173,6 @@ test "a report on nothing has sums of 0 and no ratios" {
     report = shop.mia.get("/report?supplier=nobody")
     expect parts(report) == List.filled(4, "0 0.000 0.00")
     expect closed(report, sums) == "0.000 0.000 0.000 0.00 0.00 0.00"
-    expect closed(report, ratios) == "null null null"
+    expect closed(report, ratios) == "null null null" and products(report).is_empty()
   })
 }

@@ -2,21 +2,23 @@
 import json { Json }
 import ./breakdown_view
 import ./carcass_filter { Filter }
+import ./product_totals { ProductRow, ProductTotals }
 import ./state { State }
 import ./totals { Totals, TotalsView }
 
-pub data Report { total: TotalsView }
+pub data Report { total: TotalsView, products: List<ProductRow> }
 pub Report is Json
 
-// This keeps sums and no rows, so a large book takes no more memory than a small one.
+// This keeps sums and no rows, so its memory doesn't grow with the number of carcasses or pieces.
 pub fn of(state: State, filter: Filter) -> Report {
-  var total = Totals()
+  var total = Totals(), products = ProductTotals()
   for row in state.carcasses.all() {
     carcass = row.value()
     if carcass.voided is not none or not filter.matches(carcass) { continue }
     standing = state.breakdown_of(row.key()).map(((id, entry)) => breakdown_view.of(id, entry))
     total.add(carcass, standing)
+    if standing is some(shown) and shown.status is :closed { products.add(shown.pieces) }
   }
 
-  Report { total: total.view() }
+  Report { total: total.view(), products: products.rows(total.closed.kg) }
 }
