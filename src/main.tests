@@ -81,7 +81,7 @@ fn set_up_crew(name: Str) -> Customer {
   _ = strike_out(manager, "/breakdowns/{breakdowns[1]}")
   _ = strike_out(manager, "/carcasses/{carcasses[3]}")
   _ = cut_up(butcher, carcasses[4], all_waste)
-  _ = manager.get("/report?first=2027-01-01&last=2027-12-31")
+  _ = manager.get("/report?first=2027-01-01&last=2027-12-31&by=butcher")
 
   Customer {
     people: [owner, manager, butcher],

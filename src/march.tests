@@ -116,7 +116,7 @@ test "a month's report counts only closed breakdowns as results" {
     expect parts(report)
       == ["4 352.400 2141.10", "1 80.000 300.00", "1 20.000 160.00", "2 252.400 1681.10"]
     expect closed(report, sums) == "130.010 52.390 70.000 0.00 4362.27 2681.17"
-    expect closed(report, ratios) == "72.27 61.46 9.22"
+    expect closed(report, ratios) == "72.27 61.46 9.22" and report.json_at("groups") == "[]"
     expect products(report)
       == ["beef-trim 52.390 100.50 261.95 1.92 20.76", "ribeye 130.010 1580.60 4100.32 12.16 51.51"]
   })
@@ -134,6 +134,52 @@ test "a write-off counts once it's approved" {
 
     lamb = shop.mia.get("/report?species=lamb")
     expect closed(lamb, "margin {ratios}") == "-160.00 0.00 null null" and products(lamb).is_empty()
+  })
+}
+
+test "a report is grouped by supplier, butcher, month or species, with null last" {
+  with_march((shop, cut) => {
+    expect sign_off(shop.mia, cut.c.text_at("id")).status() == 200
+    plain = shop.mia.get("/report?{in_march}")
+    report = shop.mia.get("/report?{in_march}&by=supplier")
+    expect report.json_at("total") == plain.json_at("total") and products(report) == products(plain)
+
+    results = "closed.margin closed.yield_percent closed.margin_percent closed.cost_per_salable_kg"
+    expect rows(report, "groups", "key {results}") == [
+      "dale 1581.17 73.75 57.24 10.51",
+      "hill 940.00 58.33 58.75 9.43",
+      "null 0.00 null null null",
+    ]
+
+    nothing = "0 0.000 0.00"
+    dale: List<Text> = ["1 152.400 1181.10", nothing, nothing, "1 152.400 1181.10"]
+    hill: List<Text> = ["2 120.000 660.00", nothing, nothing, "2 120.000 660.00"]
+    unknown: List<Text> = ["1 80.000 300.00", "1 80.000 300.00", nothing, nothing]
+    expect List.filled_by(3, i => parts(report, "groups.{i}")) == [dale, hill, unknown]
+    expect report.json_at("groups.2.key") == "null"
+
+    // Bo was hired before Bea, so has the earlier id.
+    by_butcher = shop.mia.get("/report?{in_march}&by=butcher")
+    expect rows(by_butcher, "groups", "key") == [shop.id_of("bo"), shop.id_of("bea"), "null"]
+    whole = "bought uncut open closed"
+    expect rows(by_butcher, "groups", whole) == [1, 0, 2].map(i => rows(report, "groups", whole)[i])
+
+    by_month = shop.mia.get("/report?by=month")
+    expect rows(by_month, "groups", "key") == ["2026-03", "2026-04"]
+    expect figures(by_month, "groups.0.", whole) == figures(plain, "total.", whole)
+    expect parts(by_month, "groups.1") == ["1 100.000 500.00", "1 100.000 500.00", nothing, nothing]
+
+    expect rows(shop.mia.get("/report?by=species"), "groups", "key bought.carcasses")
+      == ["beef 3", "lamb 1", "null 1"]
+  })
+}
+
+test "a carcass is under the butcher whose breakdown is open, and not one whose is void" {
+  with_march((shop, cut) => {
+    expect strike_out(shop.mia, "/breakdowns/{cut.b.text_at("id")}").status() == 200
+    report = shop.mia.get("/report?{in_march}&by=butcher")
+    expect rows(report, "groups", "key uncut.carcasses open.carcasses closed.carcasses")
+      == ["{shop.id_of("bo")} 0 1 1", "null 2 0 0"]
   })
 }
 
@@ -170,9 +216,10 @@ test "a correction alters a report, and a price, a limit or a restart doesn't" {
 
 test "a report on nothing has sums of 0 and no ratios" {
   with_march((shop, _) => {
-    report = shop.mia.get("/report?supplier=nobody")
+    report = shop.mia.get("/report?supplier=nobody&by=species")
     expect parts(report) == List.filled(4, "0 0.000 0.00")
     expect closed(report, sums) == "0.000 0.000 0.000 0.00 0.00 0.00"
-    expect closed(report, ratios) == "null null null" and products(report).is_empty()
+    expect closed(report, ratios) == "null null null"
+    expect report.json_at("products") == "[]" and report.json_at("groups") == "[]"
   })
 }

@@ -1,5 +1,5 @@
-import server/scenarios { anonymous }
-import ./shop { with_shop }
+import server/scenarios { anonymous, wait }
+import ./shop { strike_out, with_shop }
 
 with scenarios
 
@@ -15,7 +15,8 @@ test "a report with a bad value or an unknown name is refused" {
   with_shop(shop => {
     mistakes = [
       "first=2026-3-1", "last=2026-02-29", "first=2026-04-01&last=2026-03-31", "supplier=Hill",
-      "supplier=", "species=a&species=b", "suplier=hill", "status=closed", "limit",
+      "supplier=", "species=a&species=b", "suplier=hill", "status=closed", "limit", "by=product",
+      "by=",
     ]
 
     for query in mistakes {
@@ -25,5 +26,22 @@ test "a report with a bad value or an unknown name is refused" {
 
     expect shop.mia.get("/report?species=beef&suplier=hill").status() == 400
     expect shop.mia.get("/report?first=1999-01-01&last=9999-12-31&%73pecies=beef&").status() == 200
+  })
+}
+
+// A scene starts on 2027-03-01, just after 09:00 UTC.
+test "a carcass with no purchase date counts on its day of entry, under no supplier" {
+  with_shop(shop => {
+    _ = shop.buy()
+    wait(15h)
+    _ = [shop.buy(), shop.buy()]
+    expect strike_out(shop.mia, "/carcasses/{shop.buy()}").status() == 200
+
+    for (date, count) in [("2027-03-01", 1), ("2027-03-02", 2)] {
+      report = shop.mia.get("/report?first={date}&last={date}&by=supplier")
+      expect report.int_at("total.bought.carcasses") == count
+      expect report.int_at("groups.size") == 1 and report.json_at("groups.0.key") == "null"
+      expect report.int_at("groups.0.bought.carcasses") == count
+    }
   })
 }
