@@ -1,6 +1,8 @@
 // Runs generated requests on the server and on a plain model of NOTES.md's rules. The proofs say
 // what can't be saved, and this checks that everything else is, and reads back in every list.
+import json
 import server/scenarios { Reply, TestClient, kill, start }
+import ./amounts { Kg }
 import ./shop {
   Shop, all_waste, at_limit, cut_up, over_limit, set_limit, set_price, sign_off, strike_out,
   with_shop,
@@ -28,10 +30,28 @@ table Waste   | body: Str {
   everything  | all_waste
 }
 
+// "" is a field that's left out. A scene's carcasses are entered on 2027-03-01.
+table Purchase | supplier: Str | species: Str | bought_on: Str {
+  plain        | ""            | ""           | ""
+  hill_beef    | "hill"        | "beef"       | "2026-12-31"
+  hill_lamb    | "hill"        | "lamb"       | "2027-01-01"
+  dale_beef    | "dale"        | "beef"       | "2027-03-02"
+}
+
+fn Purchase.body(self) -> Text {
+  if self is :plain { return shop.side_of_beef }
+  fields = json.object().put("supplier", @supplier).put("species", @species)
+  shop.side_of_beef.replace("}", ",{fields.put("bought_on", @bought_on).finish()[1..]}")
+}
+
+fn Purchase.date(self) -> Str {
+  if @bought_on == "" { "2027-03-01" } else { @bought_on }
+}
+
 type Action =
   | limit_waste(Limit)
   | price_ribeye(WholePrice)
-  | buy
+  | buy(Purchase)
   | cut(Back, Waste)
   | approve(Back)
   | void(Back)
@@ -41,7 +61,7 @@ type Action =
 type Step = act(Person, Action) | crash
 type Steps = List<Step> where it.size <= 16
 
-data Bought { id: Text, is_void: Bool = false }
+data Bought { id: Text, purchase: Purchase, is_void: Bool = false }
 
 data Entry {
   id: Text,
@@ -50,6 +70,7 @@ data Entry {
   waste: Waste,
   shop_percent: Int,
   ribeye_per_kg: Int,
+  shown: Reply,  // the reply to its submission
   approver: Person? = none,
   voider: Person? = none,
 }
@@ -99,9 +120,11 @@ fn Book.act(edit self, who: Person, client: TestClient, action: Action) {
     ) {
       @ribeye_per_kg = per_kg
     }
-    :buy => {
-      reply = client.post("/carcasses", shop.side_of_beef)
-      if is_done(reply, is_manager) { @carcasses.insert(0, Bought { id: reply.text_at("id") }) }
+    :buy(purchase) => {
+      reply = client.post("/carcasses", purchase.body())
+      if is_done(reply, is_manager) {
+        @carcasses.insert(0, Bought { id: reply.text_at("id"), purchase })
+      }
     }
     :cut(back, waste) => {
       carcass = @carcasses[back]
@@ -114,6 +137,7 @@ fn Book.act(edit self, who: Person, client: TestClient, action: Action) {
           waste,
           shop_percent: @shop_percent,
           ribeye_per_kg: @ribeye_per_kg,
+          shown: reply,
         })
       }
     }
@@ -187,6 +211,8 @@ fn Book.expect_shown_to(self, reader: TestClient) {
   expect listed.int_at("carcasses.size") == @carcasses.size
   for i, carcass in @carcasses {
     expect listed.text_at("carcasses.{i}.id") == carcass.id
+    expect listed.text_at("carcasses.{i}.status") == @status_of(carcass)
+    expect listed.text_at("carcasses.{i}.bought_on") == carcass.purchase.date()
     expect (listed.json_at("carcasses.{i}.voided") != "null") == carcass.is_void
     expect optional_text(listed, "carcasses.{i}.breakdown_id") == @standing(carcass.id)
     history = @entries.filter(entry => entry.carcass_id == carcass.id)
@@ -194,16 +220,134 @@ fn Book.expect_shown_to(self, reader: TestClient) {
   }
 }
 
-// Two open breakdowns and an uncut carcass, so that every action has something to act on.
+table Query  | text: Str {
+  everything | ""
+  hill       | "supplier=hill"
+  late_beef  | "species=beef&first=2027-01-01"
+  winter     | "first=2026-12-31&last=2027-03-01"
+}
+
+fn Query.matches(self, purchase: Purchase) -> Bool {
+  match self {
+    :everything => true
+    :hill => purchase is :hill_beef | :hill_lamb
+    :late_beef => purchase is :dale_beef
+    :winter => purchase is not :dale_beef
+  }
+}
+
+fn Book.entry_of(self, carcass: Bought) -> Entry? {
+  @entries.first_where(it => it.id == @standing(carcass.id))
+}
+
+fn Book.status_of(self, carcass: Bought) -> Text {
+  if carcass.is_void { return "void" }
+  entry = @entry_of(carcass) else return "uncut"
+  entry.status()
+}
+
+// This is "" for a carcass that has no such value.
+fn Book.key_of(self, carcass: Bought, by: Str) -> Text {
+  match by {
+    "supplier" => carcass.purchase.supplier
+    "species" => carcass.purchase.species
+    "month" => carcass.purchase.date()[..7]
+    else => @entry_of(carcass).map(entry => @ids[Int(entry.author)]) else ""
+  }
+}
+
+fn Book.closed_of(self, carcasses: [Bought]) -> List<Reply> {
+  carcasses.filter(it => @status_of(it) == "closed").filter_map(it => @entry_of(it)?.shown)
+}
+
+// Returns a weight or an amount of money in thousandths.
+fn amount(reply: Reply, path: Str) -> Int {
+  (Kg.read(reply.json_at(path)) else panic("it's a number")).units
+}
+
+// A ratio is the nearest hundredth, and of two that are as near, the one that's further from zero.
+fn expect_ratio(reply: Reply, path: Str, dividend: Int, divisor: Int) {
+  expect (reply.json_at(path) == "null") == (divisor == 0)
+  if divisor == 0 { return }
+  hundredths = (200 * dividend.abs() + divisor) / (2 * divisor)
+  expect amount(reply, path) == 10 * hundredths * dividend.sign()
+}
+
+fn Book.expect_parts(self, report: Reply, at: Str, covered: [Bought]) {
+  for part in ["bought", "uncut", "open", "closed"] {
+    count = covered.count(it => part == "bought" or part == @status_of(it))
+    expect ["carcasses", "kg", "cost"].map(name => amount(report, "{at}.{part}.{name}"))
+      == [count * 1_000, count * 100_000, count * 500_000]
+  }
+
+  closed = @closed_of(covered)
+  for name in ["cuts_kg", "trim_kg", "waste_kg", "written_off", "sale_value", "margin"] {
+    expect amount(report, "{at}.closed.{name}") == closed.sum(shown => amount(shown, name))
+  }
+
+  (kg, cost) = (closed.size * 100_000, closed.size * 500_000)
+  salable = closed.sum(shown => amount(shown, "cuts_kg") + amount(shown, "trim_kg"))
+  sale_value = closed.sum(shown => amount(shown, "sale_value"))
+  expect_ratio(report, "{at}.closed.yield_percent", 100 * salable, kg)
+  expect_ratio(report, "{at}.closed.margin_percent", 100 * (sale_value - cost), sale_value)
+  expect_ratio(report, "{at}.closed.cost_per_salable_kg", cost, salable)
+}
+
+// Every breakdown that has pieces has ribeye, chuck and beef-trim, which is the reverse of their
+// codes' order.
+fn expect_products(report: Reply, closed: [Reply]) {
+  cut = closed.filter(shown => shown.int_at("pieces.size") > 0)
+  expect report.int_at("products.size") == if cut.is_empty() { 0 } else { 3 }
+  for i in 0..report.int_at("products.size") {
+    (row, piece) = ("products.{i}", "pieces.{2 - i}")
+    expect report.text_at("{row}.product") == cut[0].text_at("{piece}.product")
+    for name in ["kg", "cost", "sale_value"] {
+      expect amount(report, "{row}.{name}") == cut.sum(shown => amount(shown, "{piece}.{name}"))
+    }
+
+    kg = amount(report, "{row}.kg")
+    expect_ratio(report, "{row}.cost_per_kg", amount(report, "{row}.cost"), kg)
+    expect_ratio(report, "{row}.yield_percent", 100 * kg, closed.size * 100_000)
+  }
+}
+
+fn Book.expect_reported_to(self, manager: TestClient, query: Query) {
+  matching = @carcasses.filter(it => query.matches(it.purchase))
+  for status in ["uncut", "open", "closed", "void"] {
+    listed = manager.get("/carcasses?{query.text}&status={status}")
+    expect List.filled_by(listed.int_at("carcasses.size"), i => listed.text_at("carcasses.{i}.id"))
+      == matching.filter(it => @status_of(it) == status).map(it => it.id)
+  }
+
+  covered = matching.filter(it => not it.is_void)
+  for by in ["supplier", "species", "month", "butcher"] {
+    report = manager.get("/report?{query.text}&by={by}")
+    @expect_parts(report, "total", covered)
+    expect_products(report, @closed_of(covered))
+
+    var keys = Set.of(covered.map(it => @key_of(it, by))).keys().sorted()
+    if keys.has("") { keys.push(keys.remove(0)) }
+    expect report.int_at("groups.size") == keys.size
+    for i, key in keys {
+      expect (optional_text(report, "groups.{i}.key") else "") == key
+      @expect_parts(report, "groups.{i}", covered.filter(it => @key_of(it, by) == key))
+    }
+  }
+}
+
+// A closed breakdown for reports to show, and then two open ones and an uncut carcass, so that
+// every action has something to act on.
 const opening: List<Step> = [
-  :act(:mia, :buy),
+  :act(:mia, :buy(:dale_beef)),
+  :act(:bo, :cut(0, :accepted)),
+  :act(:mia, :buy(:hill_beef)),
   :act(:bo, :cut(0, :a_gram_more)),
-  :act(:mia, :buy),
+  :act(:mia, :buy(:plain)),
   :act(:mia, :cut(0, :a_gram_more)),
-  :act(:mia, :buy),
+  :act(:mia, :buy(:hill_lamb)),
 ]
 
-test "the server agrees with a plain model of the book" (steps: Steps) {
+test "the server agrees with a plain model of the book" (steps: Steps, query: Query) {
   set_time_limit(5m)
   with_shop(shop => {
     clients = [shop.olga, shop.mia, shop.bo]
@@ -219,5 +363,6 @@ test "the server agrees with a plain model of the book" (steps: Steps) {
     }
 
     book.expect_shown_to(shop.bea)
+    book.expect_reported_to(shop.olga, query)
   })
 }

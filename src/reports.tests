@@ -1,5 +1,6 @@
+import tasks
 import server/scenarios { anonymous, wait }
-import ./shop { strike_out, with_shop }
+import ./shop { at_limit, cut_up, over_limit, sign_off, strike_out, with_shop }
 
 with scenarios
 
@@ -43,5 +44,33 @@ test "a carcass with no purchase date counts on its day of entry, under no suppl
       expect report.int_at("groups.size") == 1 and report.json_at("groups.0.key") == "null"
       expect report.int_at("groups.0.bought.carcasses") == count
     }
+  })
+}
+
+test "a report that races other people's changes shows the book at one moment" {
+  with_shop(shop => {
+    (corrected, waiting) = (shop.buy(), cut_up(shop.bo, shop.buy(), over_limit).text_at("id"))
+    wrong = cut_up(shop.bo, corrected, at_limit).text_at("id")
+    path = "/report?by=butcher"
+
+    // One task makes the changes in turn, and reads the book as it stands after each.
+    seen = simulate(only: [], () => tasks.map_index(3, i => {
+      if i > 0 { return List.filled_by(2, _ => shop.olga.get(path).body) }
+      var moments = List<Text>()
+      for step in 0..3 {
+        moments.push(shop.mia.get(path).body)
+        reply = match step {
+          0 => strike_out(shop.mia, "/breakdowns/{wrong}")
+          1 => sign_off(shop.max, waiting)
+          else => cut_up(shop.bea, corrected, at_limit)
+        }
+
+        expect reply.status() is 200 | 201
+      }
+
+      moments + [shop.mia.get(path).body]
+    }))
+
+    expect Set.of(seen[0]).size == 4 and (seen[1] + seen[2]).all(body => seen[0].has(body))
   })
 }
