@@ -108,6 +108,13 @@ try:
     assert call(mia, "POST", f"{path}/approve")["status"] == "closed"
     assert call(mia, "POST", f"{path}/void", {"reason": "🐄" * 1_000})["status"] == "void"
 
+    # A report on these, with one uncut and one closed.
+    call(mia, "POST", f"/breakdowns/{booked[1]['id']}/approve")
+    report = call(mia, "GET", "/report")
+    assert [part["carcasses"] for part in report["total"].values()] == [201, 1, 199, 1]
+    assert report["total"]["closed"]["sale_value"] == booked[1]["sale_value"]
+    assert sum(row["cost"] for row in report["products"]) == 1_000_000_000
+
     # The largest loss.
     write_off = {"pieces": [], "waste_kg": 10_000}
     lost = call(mia, "POST", f"/carcasses/{booked[0]['carcass_id']}/breakdowns", write_off)
@@ -135,5 +142,21 @@ try:
     call(olga, "PUT", "/waste-limit", {"max_waste_percent": 10})
     assert call(olga, "GET", "/breakdowns")["breakdowns"] == as_before
     assert all_open(olga) == {it["id"]: it for it in as_before if it["status"] == "open"}
+
+    # Its carcasses have no supplier or species, and were all bought on the day that they were entered.
+    carcasses = call(olga, "GET", "/carcasses")["carcasses"]
+    day = carcasses[0]["entered"]["at"][:10]
+    assert {(it["supplier"], it["species"], it["bought_on"]) for it in carcasses} == {(None, None, day)}
+
+    path = f"/report?first={day}&last={day}&by=supplier"
+    report = call(olga, "GET", path)
+    closed = [it for it in as_before if it["status"] == "closed"]
+    assert report["groups"] == [{"key": None} | report["total"]]
+    assert report["total"]["bought"]["carcasses"] == len(carcasses)
+    assert report["total"]["closed"]["margin"] == sum(it["margin"] for it in closed)
+
+    call(olga, "POST", f"/breakdowns/{closed[0]['id']}/void", {"reason": "sent back"})
+    call(olga, "POST", f"/carcasses/{closed[0]['carcass_id']}/void", {"reason": "sent back"})
+    assert call(olga, "GET", path)["total"]["bought"]["carcasses"] == len(carcasses) - 1
 finally:
     server.kill()
