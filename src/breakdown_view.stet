@@ -119,6 +119,11 @@ pub fn of(id: Str, entry: Breakdown) -> BreakdownView {
   yield_percent = percent_of(figures.carcass_kg - figures.waste_kg, figures.carcass_kg)
   shown_pieces =
     List.filled_by(figures.pieces.size, i => piece_view(figures.pieces[i], figures.shares[i]))
+
+  // A gram sells for at most 100,000 cents, and the pieces weigh no more than the carcass, so this
+  // sum fits.
+  prove every i, shown in shown_pieces { 0 <= shown.sale_value.units <= 100_000 * pieces[i].kg.units }
+  prove shown_pieces.sum(shown => shown.sale_value.units) <= 100_000 * salable_grams
   sale_value = shown_pieces.sum(shown => shown.sale_value)
   BreakdownView {
     id,
