@@ -122,7 +122,10 @@ pub fn of(id: Str, entry: Breakdown) -> BreakdownView {
 
   // A gram sells for at most 100,000 cents, and the pieces weigh no more than the carcass, so this
   // sum fits.
-  prove every i, shown in shown_pieces { 0 <= shown.sale_value.units <= 100_000 * pieces[i].kg.units }
+  prove every i, shown in shown_pieces {
+    0 <= shown.sale_value.units <= 100_000 * pieces[i].kg.units
+  }
+
   prove shown_pieces.sum(shown => shown.sale_value.units) <= 100_000 * salable_grams
   sale_value = shown_pieces.sum(shown => shown.sale_value)
   BreakdownView {

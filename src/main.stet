@@ -15,6 +15,11 @@
 // - Someone who isn't a manager changes a price or a carcass. `State.rules` refuses that.
 // - Someone who isn't an owner changes the shop's waste limit. `State.rules` refuses that.
 // - An entry is edited or erased, as by a later price. `State.rules` refuses that.
+// - A carcass is bought before 2000, or after tomorrow. `State.rules` refuses that.
+// - A report doesn't add up, or counts a carcass twice, a void one, or a breakdown that isn't
+//   closed. The claims of `report.of` rule that out.
+// - A later price or limit alters a report. `report.ignores_prices_and_limit` rules that out.
+// - A butcher reads a report. A claim below says that its route takes a `Staff` caller.
 // - A manager approves their own work from a second account. The claims below leave accounts to the
 //   owner.
 // - A thief keeps a stolen owner's account. `access.next_owner_rank` puts a new owner above them.
@@ -42,6 +47,9 @@ import ./waste_limit
 claim before http.Router.adds(_, route, _) {
   route.entry is :credential | :staff or route.text == "POST /login" or route.text == "GET /healthz"
 }
+
+// Only managers read reports. `Config.staff_role`, below, makes a `Staff` caller a manager.
+claim before http.Router.adds(_, route, _) { route.text != "GET /report" or route.entry is :staff }
 
 // Only the owner manages staff, and no route makes a second owner. package.stet rules out the
 // library's other ways to change an account.

@@ -22,8 +22,24 @@ fn rounded(hundredths: i128, divisor: Int) -> Ratio? {
   Ratio { hundredths: try hundredths.div_round(divisor, :half_up) }
 }
 
+// Whether `shown` is the nearest whole number of hundredths to hundredths / divisor, and of two
+// that are as near, the further from zero. It says nothing of a negative divisor, which no report
+// has.
+pub spec fn is_quotient(shown: Ratio?, hundredths: Int, divisor: Int) -> Bool {
+  ratio = shown else return divisor == 0
+  if divisor <= 0 { return divisor < 0 }
+  excess = 2 * (ratio.hundredths * divisor - hundredths)
+  if hundredths >= 0 { -divisor < excess <= divisor } else { -divisor <= excess < divisor }
+}
+
 pub fn percent<D: Decimal>(part: D, whole: D) -> Ratio? {
+  claim is_quotient(result, 10_000 * part.units, whole.units)
+
   rounded(i128(part.units) * 10_000, whole.units)
 }
 
-pub fn per_kg(cost: Money, kg: Kg) -> Ratio? { rounded(i128(cost.units) * 1_000, kg.units) }
+pub fn per_kg(cost: Money, kg: Kg) -> Ratio? {
+  claim is_quotient(result, 1_000 * cost.units, kg.units)
+
+  rounded(i128(cost.units) * 1_000, kg.units)
+}

@@ -40,6 +40,18 @@ pub State is store.Tables
 
 // Returns the carcass's breakdown that isn't void, with its id.
 pub fn State.breakdown_of(self, carcass_id: Str) -> (Text, Breakdown)? {
+  claim if result is some((id, entry)) {
+    @breakdowns.row(id) == entry and entry.carcass_id == carcass_id and entry.voided is none
+  }
+
+  claim if result is none {
+    every id: Text {
+      if @breakdowns.row(id) is some(entry) and entry.carcass_id == carcass_id {
+        entry.voided is not none
+      }
+    }
+  }
+
   @breakdowns.find(it => it.standing, carcass_id)
 }
 
