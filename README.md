@@ -21,12 +21,36 @@ its `id` in `CARCASS`:
     api /waste-limit -X PUT --json '{"max_waste_percent": 40}'
     api /prices/ribeye -X PUT --json '{"kind": "cut", "price_per_kg": 30}'
     api /prices/beef-trim -X PUT --json '{"kind": "trim", "price_per_kg": 5}'
-    api /carcasses --json '{"label": "Beef side", "kg": 100, "cost": 500, "max_waste_percent": 30}'
+    api /carcasses --json '{"label": "Beef side", "kg": 100, "cost": 500, "max_waste_percent": 30,
+      "supplier": "hill", "species": "beef", "bought_on": "2026-03-01"}'
 
 Submit its breakdown. This one is `closed` with a 70% yield. The ribeye cost 468.75 and the trim 31.25.
 
     api /carcasses/$CARCASS/breakdowns --json '{"waste_kg": 30,
       "pieces": [{"product": "ribeye", "kg": 50}, {"product": "beef-trim", "kg": 20}]}'
+
+Ask for that month's report by supplier:
+
+    api '/report?first=2026-03-01&last=2026-03-31&by=supplier'
+
+    {"total": {
+       "bought": {"carcasses": 1, "kg": 100.000, "cost": 500.00},
+       "uncut": {"carcasses": 0, "kg": 0.000, "cost": 0.00},
+       "open": {"carcasses": 0, "kg": 0.000, "cost": 0.00},
+       "closed": {"carcasses": 1, "kg": 100.000, "cost": 500.00,
+         "cuts_kg": 50.000, "trim_kg": 20.000, "waste_kg": 30.000, "written_off": 0.00,
+         "sale_value": 1600.00, "margin": 1100.00,
+         "yield_percent": 70.00, "margin_percent": 68.75, "cost_per_salable_kg": 7.14}},
+     "products": [
+       {"product": "beef-trim", "kg": 20.000, "cost": 31.25, "sale_value": 100.00,
+        "cost_per_kg": 1.56, "yield_percent": 20.00},
+       {"product": "ribeye", "kg": 50.000, "cost": 468.75, "sale_value": 1500.00,
+        "cost_per_kg": 9.38, "yield_percent": 50.00}],
+     "groups": [{"key": "hill", "bought": {…}, "uncut": {…}, "open": {…}, "closed": {…}}]}
+
+And list the carcasses behind one of its figures:
+
+    api '/carcasses?first=2026-03-01&last=2026-03-31&supplier=hill&status=closed'
 
 ## Routes
 The owner is also a manager, and a manager can do all that a butcher can.
@@ -46,20 +70,39 @@ The owner is also a manager, and a manager can do all that a butcher can.
 | `GET /prices` | staff | |
 | `PUT /prices/:product` | manager | `kind` (`cut` or `trim`), `price_per_kg` |
 | `DELETE /prices/:product` | manager | |
-| `GET /carcasses`, `/carcasses/:id` | staff | |
-| `POST /carcasses` | manager | `label`, `kg`, `cost`, `max_waste_percent` |
+| `GET /carcasses`, `/carcasses/:id` | staff | The list takes `first`, `last`, `supplier`, `species`, and `status` with `uncut`, `open`, `closed` or `void` |
+| `POST /carcasses` | manager | `label`, `kg`, `cost`, `max_waste_percent`, and optionally `supplier`, `species`, `bought_on` |
 | `POST /carcasses/:id/void` | manager | `reason` |
 | `POST /carcasses/:id/breakdowns` | staff | `pieces` (each a `product` and `kg`), `waste_kg` |
 | `GET /carcasses/:id/breakdowns` | staff | It includes those that are void |
 | `GET /breakdowns`, `/breakdowns/:id` | staff | The list takes `?status=` with `open`, `closed` or `void` |
 | `POST /breakdowns/:id/approve` | another manager | |
 | `POST /breakdowns/:id/void` | manager, and another one if it's open | `reason` |
+| `GET /report` | manager | Optionally `first`, `last`, `supplier`, `species`, and `by` with `supplier`, `species`, `month` or `butcher` |
 
 Weights are in kg with up to three decimal places, and money and percentages have up to two. Lists
 other than staff take `?limit=` (up to 200) and `?from=`, which is the last page's `next`. Errors look
 like `{"error": "weights_differ", "message": "…"}`. To retry a write safely, send it with the same
 `Idempotency-Key` header, and use a new key for each new write. A repeat of adding staff or resetting
 a password gets 409 `already_done` in place of the first reply.
+
+**Purchases.** `supplier` and `species` have the form of a product's code, and are null if they're
+left out. `bought_on` is from 2000-01-01 through tomorrow in UTC, and is the UTC date of entry if
+it's left out. `first` and `last` in a query are purchase dates, and both are included.
+
+**Reports.** A report covers every carcass that matches and isn't void, as the book stands at one
+moment. Each is in `bought`, and in `uncut`, `open` or `closed` by its breakdown that isn't void. Only
+closed breakdowns count as results, approved write-offs included.
+- Sums add the figures that the breakdowns show. A breakdown's `sale_value` is the sum of its
+  pieces', and its `margin` is that less its cost.
+- `yield_percent` is the cuts and trim, or a product's kg, over the closed carcasses' kg.
+  `margin_percent` is the margin over the sale value, and `cost_per_salable_kg` is the whole closed
+  cost over the cuts and trim. Ratios are rounded to two places, with a half going away from zero,
+  and are null where the divisor is 0.
+- `products` is in order of code. `groups` is empty without `by`, and otherwise in order of `key`,
+  with null last for the carcasses that have no such value. A month's key is like `2026-03`, and a
+  butcher's is the staff id of the author of the breakdown that isn't void.
+- A bad value, an unknown name, or `first` after `last` gets 400.
 
 **Waste limits.** A breakdown is held to the lower of its carcass's limit and the shop's, as they
 are when it's submitted, and `max_waste_kg` shows that limit. With more waste than that, it stays
@@ -81,7 +124,8 @@ a theft, check `GET /staff` too, since the thief may have added people or reset 
 
 **Going back.** Don't run a build from before the shop's limit on a book where it has been set, or
 that has a write-off. That build usually refuses to start, but it would show the write-off of a
-carcass that cost nothing as closed.
+carcass that cost nothing as closed. A build from before reports refuses to start once a carcass has
+been given a supplier, a species or a purchase date.
 
 ## What's proved
 **Of the book,** for every input and every route, including any that's added later:
@@ -98,13 +142,15 @@ carcass that cost nothing as closed.
   else, except to add an approval or a void mark, which names who gave it and can't be taken off.
 - No change gives a carcass a second breakdown that isn't void.
 - Only a manager changes prices or carcasses.
+- Every new carcass has passed the check on its purchase date. Which dates pass is only tested.
 - Only an owner changes the shop's limit, and it names who last changed it and when.
 
 **Of staff,** for every route too:
 - Only an owner adds staff, changes a role, disables or enables someone, or resets a password, and
   no route gives anyone the owner's role. The compiler refuses the sign-in library's other ways to
   add, edit or remove an account, apart from changing your own password.
-- Every route but `POST /login` and `GET /healthz` needs a signed-in caller.
+- Every route but `POST /login` and `GET /healthz` needs a signed-in caller, and `GET /report` needs
+  the role that the server sets for managers' routes. That this shuts out butchers is only tested.
 
 **Of submitting a breakdown,** for every request that has been read: it's accepted exactly when its
 carcass isn't void and has no breakdown that counts, every product has a price and the weights add
@@ -116,10 +162,23 @@ up. The entry then has the products and weights that were sent, in order.
 - The cut and trim totals are exact, and with the waste they make up the carcass. `max_waste_kg` is
   the most whole grams that are within the limit.
 - The pieces' costs plus `written_off` are what we paid, and `written_off` is 0 if there's a piece.
+- A breakdown's `sale_value` is the sum of its pieces' as shown, and `margin` is that less its cost.
 - A breakdown's status, weights and costs, each piece's product, kind and price, and who submitted,
-  approved or voided it, when and why, are the saved ones. So are a carcass's own fields.
+  approved or voided it, when and why, are the saved ones. So are a carcass's own fields, with
+  the UTC date of its entry where it has no purchase date.
 
-**Where the proofs stop.** They trust the server library's storage, sign-in and JSON. The last two
+**Of a report,** for every book and every filter:
+- The total counts each carcass that matches and isn't void exactly once, and no other. A group's
+  figures are those of the carcasses that have its key. Which key a carcass has is only tested.
+- The results and each product's row are sums of what those carcasses' closed breakdowns show. No
+  void or open breakdown adds to them.
+- In the total and in each group, uncut, open and closed make bought, cuts, trim and waste make the
+  closed weight, and the margin is the sale value less the cost. The groups make the total, and the
+  products' costs plus `written_off` make the closed cost.
+- Each ratio is worked out from those sums, and is rounded or null as described above.
+- Two books that differ only in their prices and the shop's limit give the same report.
+
+**Where the proofs stop.** They trust the server library's storage, sign-in and JSON. The last three
 groups are about the functions that build an entry and a reply, so it's only tested that a route
 calls them with the right entry, and saves or sends their answer. Only showing a breakdown is proved
 never to panic. Nothing can show that two accounts are two people, and whoever starts the server can
@@ -129,13 +188,16 @@ that a carcass which one manager voids was really a typo or sent back.
 
 **Also checked as the server runs.** Before each change is saved, it's checked against the rules on
 who may change the book and how, and against its carcass, the shop's limit and the price list. A
-breakdown's totals are checked when it's read from the disk. Which piece gets which cents, and the
+breakdown's totals are checked when it's read from the disk, and a report checks that each breakdown
+has its carcass's weight and cost, which its proofs rely on. Which piece gets which cents, and the
 rules on staff, have no such second check.
 
 **Only tested:** that prices, carcasses, reasons and the shop's limit are saved as sent, and that
 the limit is shown as saved; that a manager's valid approval or voiding is saved; that routes refuse
-with the right error; lists, and a carcass's `breakdown_id`; that staff get the role that the owner
-chose; that a new role, a new password or being disabled applies at once; that only a later owner
-can shut out an owner; simultaneous requests; retries; and surviving crashes. src/model.tests
-compares the server with a plain model, and test/run.py sends it the largest breakdowns, and opens a
-book that was saved before the shop had a limit.
+with the right error; lists and their filters, and a carcass's `status` and `breakdown_id`; that a
+report has one row for each product and key, in order, and how its ratios are written in JSON; that
+staff get the role that the owner chose; that a new role, a new password or being disabled applies
+at once; that only a later owner can shut out an owner; simultaneous requests; retries; and
+surviving crashes. src/model.tests compares the server with a plain model, and test/run.py sends it
+the largest breakdowns, and opens a book that was saved before the shop had a limit.
+test/large_report.py reports on 50,000 carcasses.
