@@ -1,7 +1,11 @@
 # Notes
 
 ## Open questions about the spec
-None.
+- Should a late invoice change the weight or cost of a carcass that's already cut? The ticket on
+  corrections lets a manager correct both, and keeps breakdowns as they are. For a cut carcass, that
+  would break rules 1, 2 and 12, so it gets 409 `already_cut`. The way round is to void the
+  breakdown, correct the carcass and submit the breakdown again, which takes that day's prices.
+  Sharing out a new cost at the old prices would need a new rule from the owner.
 
 ## What must always hold
 1. Cuts, trim and waste add up to the carcass's weight, to the gram.
@@ -13,8 +17,10 @@ None.
    voiding it.
 4. A price change never alters a breakdown that's in the book.
 5. No carcass's cost is counted twice: it has at most one breakdown that isn't void.
-6. Nothing is erased from the book. A mistake is voided, with who did it, when and why.
-7. Only staff see the book, and only managers enter carcasses, set prices and read reports.
+6. Nothing is erased from the book. A mistake is voided, or in a carcass corrected, with who did it,
+   when and why. Every correction stays for good, with what it replaced.
+7. Only staff see the book, and only managers enter or correct carcasses, set prices and read
+   reports.
 8. Only an owner adds staff, changes a role, disables or enables someone, or resets a password. No
    request makes another owner.
 9. What's shown is what's in the book, and the yield is the cuts' and trim's share of the carcass.
@@ -40,6 +46,12 @@ None.
   other breakdown.
 - One manager can void an uncut carcass, for a typo or for meat that's sent back to the supplier. A
   carcass whose breakdowns are all void is uncut.
+- A carcass's weight and cost can be corrected only while it's uncut. Its void breakdowns keep the
+  weight and cost that they were submitted with. Sending the weight or cost that a cut carcass
+  already has is no change, and isn't refused.
+- A correction is compared with what the carcass shows. So for one with no purchase date, sending
+  the UTC date of its entry is no change.
+- A correction of a void carcass gets 409 even if it changes nothing, but a bad value gets 400 first.
 - Waste exactly at the limit is accepted. The exact weights decide, and not the rounded percentage.
 - Yield, sale value and cost per kg are shown rounded half up. The waste shown is 100% less the yield.
 - The most waste that's accepted is shown rounded down to a gram.
@@ -47,8 +59,8 @@ None.
 - A product may be on several lines of a breakdown, and each line is costed by itself.
 - A product's code is 1 to 64 lower-case letters, digits or hyphens. Carcass labels may repeat.
 - A breakdown that waits for approval keeps the prices from when it was submitted.
-- A correction takes the prices and the shop's limit from when the correction is submitted. If it
-  has too much waste or no piece, it needs its own approval.
+- A breakdown that replaces a void one takes the prices and the shop's limit from its own
+  submission. If it has too much waste or no piece, it needs its own approval.
 - An author can't withdraw an open breakdown, even a shop's only manager.
 - An approval or a void mark stands after its manager is demoted or disabled.
 - Only an owner adds staff and resets passwords, and is trusted not to use another's account.
@@ -56,8 +68,8 @@ None.
 - Staff are disabled and never removed. An owner can't disable or demote themselves.
 - A supplier or a species is any text that has the form of a product's code. There's no list of them.
 - A purchase date is from 2000-01-01 through the day after its entry, in UTC. A carcass that has none
-  was bought on the UTC date of its entry. Sending null for a supplier, a species or a purchase date
-  is the same as leaving it out.
+  was bought on the UTC date of its entry. At entry, sending null for a supplier, a species or a
+  purchase date is the same as leaving it out.
 - A breakdown's sale value adds its pieces' rounded sale values, and a report adds what the
   breakdowns show. A report's ratios come from its sums, with a half going away from zero.
 - In the query of a report or of the list of carcasses, an empty filter such as `supplier=` is a bad
