@@ -1,8 +1,9 @@
-// A carcass as a manager entered it.
+// A carcass as managers have entered and corrected it.
 import time { Date }
 import unicode
 import ./amounts { Cost, WasteLimit, Weight }
 import ./breakdown { Breakdown }
+import ./correction { Correction }
 import ./product { ProductCode }
 import ./stamp { Stamp, Voiding }
 
@@ -23,6 +24,7 @@ pub data Carcass {
   supplier: Supplier? = none,
   species: Species? = none,
   bought_on: Date? = none,  // This is none if the manager gave no date, so read `purchase_date`.
+  corrections: List<Correction> = [],  // oldest first
 }
 
 pub type Status = uncut | open | closed | void

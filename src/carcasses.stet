@@ -8,6 +8,7 @@ import ./access
 import ./amounts { Cost, WasteLimit, Weight }
 import ./carcass { Carcass, Label, Species, Status, Supplier }
 import ./carcass_filter { Filter }
+import ./correction { CorrectionView }
 import ./paging { WantedPage }
 import ./stamp { Stamp, Voiding, VoidingView, VoidRequest }
 import ./state { database, State }
@@ -31,6 +32,7 @@ data CarcassView {
   cost: Cost,
   max_waste_percent: WasteLimit,
   entered: Stamp,
+  corrections: List<CorrectionView>,
   voided: VoidingView?,
   breakdown_id: Text?,
 }
@@ -58,6 +60,7 @@ fn view(state: State, id: Str, carcass: Carcass) -> CarcassView {
     cost,
     max_waste_percent,
     entered,
+    corrections: carcass.corrections.map(it => it.view()),
     voided: voided.map(mark => mark.view()),
     breakdown_id: standing.map(((breakdown_id, _)) => breakdown_id),
   }

@@ -10,6 +10,7 @@ test "a manager enters a carcass, and all staff see it" {
     entered = shop.mia.post("/carcasses", side_of_beef)
     expect entered.status() == 201
     expect entered.contains(`"kg":100.000,"cost":500.00,"max_waste_percent":30.00`)
+    expect entered.json_at("corrections") == "[]"
     expect entered.text_at("entered.by") == shop.bo.get("/staff").text_at("staff.1.id")
 
     path = "/carcasses/{entered.text_at("id")}"

@@ -14,7 +14,11 @@
 // - A carcass's cost is counted twice. `State.rules` refuses that.
 // - Someone who isn't a manager changes a price or a carcass. `State.rules` refuses that.
 // - Someone who isn't an owner changes the shop's waste limit. `State.rules` refuses that.
-// - An entry is edited or erased, as by a later price. `State.rules` refuses that.
+// - An entry is erased, or edited with no correction to show for it, as by a later price.
+//   `State.rules` refuses that.
+// - A correction is lost, or hides who made it or what it replaced. `State.rules` refuses that.
+// - A correction leaves a carcass at odds with its breakdown. `State.rules` refuses a new weight or
+//   cost for one that's cut.
 // - A carcass is bought before 2000, or after tomorrow. `State.rules` refuses that.
 // - A report doesn't add up, or counts a carcass twice, a void one, or a breakdown that isn't
 //   closed. The claims of `report.of` rule that out.

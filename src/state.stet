@@ -5,6 +5,7 @@ import server/store
 import ./access { Role }
 import ./breakdown { Breakdown }
 import ./carcass { Carcass }
+import ./correction
 import ./product { Price }
 import ./shop_limit { ShopLimit }
 import ./stamp { Stamp }
@@ -105,24 +106,34 @@ pub State is saved_state.Stored {
 
     carcasses_stay = carcasses.all_changes(before.carcasses, (_, was, now) => {
       match (was, now) {
-        (none, some(new)) => is_signed(new.entered, tx) and new.voided is none
-        (some(earlier), some(later)) => later == Carcass { ..earlier, voided: later.voided }
+        (none, some(new)) =>
+          is_signed(new.entered, tx) and new.voided is none and new.corrections.is_empty()
+        (some(earlier), some(later)) =>
+          later == Carcass { ..earlier, voided: later.voided } or is_corrected(earlier, later, tx)
         (_, none) => false
       }
     })
 
-    kept_carcasses = tx.keeps_rule("a carcass stays as it was entered", carcasses_stay)
+    kept_carcasses = tx.keeps_rule("a carcass changes only by a correction", carcasses_stay)
     proved require kept_carcasses
 
     dates_are_possible = carcasses.all_changes(before.carcasses, (_, was, now) => {
-      match (was, now) {
-        (none, some(new)) => new.has_possible_date()
-        _ => true
-      }
+      carcass = now else return true
+      carcass.bought_on == was?.bought_on or carcass.has_possible_date()
     })
 
     kept_dates = tx.keeps_rule("a purchase date is from 2000 through tomorrow", dates_are_possible)
     proved require kept_dates
+
+    // Its breakdown never changes, so the pieces would no longer add up to it.
+    cut_figures_stay = carcasses.all_changes(before.carcasses, (id, was, now) => {
+      (some(earlier), some(later)) = (was, now) else return true
+      later.kg == earlier.kg and later.cost == earlier.cost
+        or breakdowns.count_by(it => it.standing, id) == 0
+    })
+
+    kept_figures = tx.keeps_rule("a cut carcass keeps its weight and cost", cut_figures_stay)
+    proved require kept_figures
 
     voided_uncut = carcasses.all_changes(before.carcasses, (id, was, now) => {
       if now?.voided == was?.voided { return true }
@@ -213,6 +224,18 @@ pub State is saved_state.Stored {
 }
 
 fn is_signed(stamp: Stamp, tx: Tx) -> Bool { stamp.by == tx.user_id and stamp.at == tx.now }
+
+// Whether `later` has `earlier`'s corrections and one more, which says just what was replaced.
+fn is_corrected(earlier: Carcass, later: Carcass, tx: Tx) -> Bool {
+  Carcass { label, supplier, species, bought_on, kg, cost, corrections, .. } = later
+  newest = corrections.last() else return false
+  earlier.voided is none
+    and later == Carcass { ..earlier, label, supplier, species, bought_on, kg, cost, corrections }
+    and corrections[..corrections.size - 1] == earlier.corrections
+    and is_signed(newest.stamp, tx)
+    and newest.was == correction.replaced(earlier, later)
+    and not newest.was.is_empty()
+}
 
 // Whether something can be sold, and the waste is within both the carcass's limit and the shop's.
 spec fn State.is_small_loss(self, entry: Breakdown) -> Bool {

@@ -2,6 +2,7 @@
 // would notice if a rule were weakened or removed.
 import time { Date }
 import ./amounts { Cost, PricePerKg, Weight }
+import ./correction { Correction, Values }
 import ./costing { Piece }
 import ./stamp { Voiding }
 
@@ -65,10 +66,10 @@ test "only a manager enters a carcass, in their own name" {
   expect broken_rule(State {}, "mia", :butcher, state => state.carcasses.put("c", beef()))
     == "only a manager changes carcasses"
   expect broken_rule(State {}, "max", :manager, state => state.carcasses.put("c", beef()))
-    == "a carcass stays as it was entered"
+    == "a carcass changes only by a correction"
 }
 
-test "a carcass stays as it was entered" {
+test "a carcass changes only by a correction" {
   expect broken_rule(stocked(), "mia", :manager, state => {
     match each(0..11) {
       0 => state.carcasses.remove("c")
@@ -83,7 +84,7 @@ test "a carcass stays as it was entered" {
       9 => state.carcasses.put("c", Carcass { ..beef(), bought_on: Date.of(2026, 3, 1) })
       else => state.carcasses.put("c", Carcass { ..beef(), max_waste_percent: 90 })
     }
-  }) == "a carcass stays as it was entered"
+  }) == "a carcass changes only by a correction"
 }
 
 fn rule_against_buying(date: Date?) -> Text? {
@@ -254,4 +255,108 @@ test "only an uncut carcass is voided, and for good" {
     == "only a manager changes carcasses"
   expect rule_against(gone, "bo", :butcher, wasteful())
     == "a new breakdown matches its carcass and the prices"
+}
+
+fn fix(was: Values, stamp: Stamp = by("mia")) -> Correction {
+  Correction { stamp, reason: "a typo", was }
+}
+
+// `beef`, after Mia has given it a supplier.
+fn from_hill() -> Carcass {
+  Carcass { ..beef(), supplier: "hill", corrections: [fix(Values { supplier: some(none) })] }
+}
+
+// Returns the rule that stops Mia from replacing `earlier` with `later`.
+fn rule_against_fixing(earlier: Carcass, later: Carcass, role: Role = :manager) -> Text? {
+  var before = State {}
+  before.carcasses.insert("c", earlier)
+  broken_rule(before, "mia", role, state => state.carcasses.put("c", later))
+}
+
+test "only a manager corrects a carcass, and not a void or a new one" {
+  expect rule_against_fixing(beef(), from_hill()) is none
+  expect rule_against_fixing(beef(), from_hill(), :butcher) == "only a manager changes carcasses"
+
+  rule = "a carcass changes only by a correction"
+  voided = mark("mia")
+  expect rule_against_fixing(Carcass { ..beef(), voided }, Carcass { ..from_hill(), voided })
+    == rule
+  expect broken_rule(State {}, "mia", :manager, state => state.carcasses.put("c", from_hill()))
+    == rule
+}
+
+test "a correction says who made it, when, and just what it replaced" {
+  was = Values { supplier: some(none) }
+  bad = [
+    Carcass { ..from_hill(), corrections: [fix(was, by("max"))] },
+    Carcass { ..from_hill(), corrections: [fix(was, backdated("mia"))] },
+    Carcass { ..from_hill(), corrections: [fix(Values { supplier: some("dale") })] },
+    Carcass { ..from_hill(), corrections: [fix(Values { ..was, label: "Beef" })] },
+    Carcass { ..beef(), corrections: [fix(Values {})] },
+    Carcass { ..from_hill(), label: "Lamb" },
+    Carcass { ..from_hill(), species: "lamb" },
+    Carcass { ..from_hill(), bought_on: Date.of(2026, 3, 1) },
+    Carcass { ..from_hill(), kg: 90 },
+    Carcass { ..from_hill(), cost: 400 },
+    Carcass { ..from_hill(), max_waste_percent: 90 },
+    Carcass { ..from_hill(), entered: by("max") },
+  ]
+
+  for later in bad {
+    expect rule_against_fixing(beef(), later) == "a carcass changes only by a correction"
+  }
+}
+
+test "a correction stays for good" {
+  (first, second) = (from_hill().corrections[0], fix(Values { label: "Beef" }))
+  lamb = Carcass { ..from_hill(), label: "Lamb", corrections: [first, second] }
+  expect rule_against_fixing(from_hill(), lamb) is none
+
+  reworded = Correction { ..first, reason: "the invoice" }
+  bad = [
+    beef(),
+    Carcass { ..from_hill(), corrections: [] },
+    Carcass { ..from_hill(), corrections: [reworded] },
+    Carcass { ..from_hill(), corrections: [], voided: mark("mia") },
+    Carcass { ..lamb, corrections: [second] },
+    Carcass { ..lamb, corrections: [second, first] },
+    Carcass { ..lamb, corrections: [reworded, second] },
+    Carcass { ..lamb, corrections: [first, first, second] },
+  ]
+
+  for later in bad {
+    expect rule_against_fixing(from_hill(), later) == "a carcass changes only by a correction"
+  }
+}
+
+test "a corrected purchase date is from 2000 through the day after its entry" {
+  entered = Stamp { by: "mia", at: noon - 240h }
+  (earlier, day) = (Carcass { ..beef(), entered }, time.date(entered.at))
+  dated = Carcass { ..earlier, corrections: [fix(Values { bought_on: day })] }
+  for bought_on in [Date.of(2000, 1, 1), day.plus_days(1)] {
+    expect rule_against_fixing(earlier, Carcass { ..dated, bought_on }) is none
+  }
+
+  for bought_on in [Date.of(1999, 12, 31), day.plus_days(2)] {
+    expect rule_against_fixing(earlier, Carcass { ..dated, bought_on })
+      == "a purchase date is from 2000 through tomorrow"
+  }
+}
+
+fn rule_against_saving(before: State, later: Carcass) -> Text? {
+  broken_rule(before, "mia", :manager, state => state.carcasses.put("c", later))
+}
+
+test "a cut carcass keeps its weight and cost" {
+  later = each(
+    Carcass { ..beef(), kg: 90, corrections: [fix(Values { kg: 100 })] },
+    Carcass { ..beef(), cost: 400, corrections: [fix(Values { cost: 500 })] },
+  )
+
+  expect rule_against_saving(stocked(), later) is none
+  expect rule_against_saving(holding(voided_by("max")), later) is none
+
+  cut = holding(each(wasteful(), approved_by("max")))
+  expect rule_against_saving(cut, later) == "a cut carcass keeps its weight and cost"
+  expect rule_against_saving(cut, from_hill()) is none
 }
