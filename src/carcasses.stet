@@ -1,22 +1,25 @@
 // The routes for carcasses.
 import error
+import format { Flat }
 import json { Json }
 import time { Date }
 import server/http { Created, Reply, Request, Response, SignedIn, Staff }
+import server/saved_state { Tx }
 import server/verbs { Verbs }
 import ./access
 import ./amounts { Cost, WasteLimit, Weight }
 import ./carcass { Carcass, Label, Species, Status, Supplier }
 import ./carcass_filter { Filter }
-import ./correction { CorrectionView }
+import ./correction { Correction, CorrectionView, Values }
 import ./paging { WantedPage }
-import ./stamp { Stamp, Voiding, VoidingView, VoidRequest }
+import ./stamp { Reason, Stamp, Voiding, VoidingView, VoidRequest }
 import ./state { database, State }
 
 pub fn add_routes(edit router: http.Router<Text>) {
   router.write("POST /carcasses", enter)
   router.read("GET /carcasses", list)
   router.read("GET /carcasses/:id", show)
+  router.write("PATCH /carcasses/:id", correct)
   router.write("POST /carcasses/:id/void", void)
 }
 
@@ -121,6 +124,42 @@ fn list(
 
 fn show(_: SignedIn<Text>, request: Request, id: Str) -> CarcassView {
   database.read(request, state => view(state, id, error.found(state.carcasses.get(id))))
+}
+
+data WantedCorrection is Json { reason: Reason, values: Flat<Values> }
+
+// Returns the carcass as it's to be saved, or fails with the reason why it can't be corrected.
+fn corrected(state: State, tx: Tx, id: Str, wanted: WantedCorrection) -> Carcass {
+  earlier = error.found(state.carcasses.get(id))
+  var later = wanted.values.value.applied_to(earlier)
+  if not later.has_possible_date() {
+    out_of_range = error.bad_request("must be from 2000-01-01 through the day after entry, in UTC")
+    fail error.with_field(out_of_range, "bought_on")
+  }
+
+  if earlier.voided is not none { fail error.conflict("this carcass is void", code: "void") }
+  was = correction.replaced(earlier, later)
+  if was.is_empty() { return earlier }
+
+  // A breakdown never changes, and its pieces have to add up to its carcass.
+  if (was.kg is not none or was.cost is not none) and state.breakdown_of(id) is not none {
+    fail error.conflict(
+      "void this carcass's breakdown before you correct its weight or cost",
+      code: "already_cut",
+    )
+  }
+
+  later.corrections.push(Correction { stamp: stamp.of(tx), reason: wanted.reason, was })
+  later
+}
+
+fn correct(caller: Staff<Text>, request: Request, id: Str, wanted: WantedCorrection) -> Response {
+  database.write(request, caller, (state, tx) => {
+    access.check_manager(tx)
+    carcass = corrected(state, tx, id, wanted)
+    state.carcasses.put(id, carcass)
+    http.json_of(200, view(state, id, carcass))
+  })
 }
 
 fn void(caller: Staff<Text>, request: Request, id: Str, why: VoidRequest) -> Response {

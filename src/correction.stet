@@ -19,6 +19,18 @@ pub Values is Json { null_is_none = false }
 
 pub fn Values.is_empty(self) -> Bool { self == Values {} }
 
+pub fn Values.applied_to(self, carcass: Carcass) -> Carcass {
+  Carcass {
+    ..carcass,
+    label: @label else carcass.label,
+    supplier: @supplier else carcass.supplier,
+    species: @species else carcass.species,
+    bought_on: @bought_on else carcass.bought_on,
+    kg: @kg else carcass.kg,
+    cost: @cost else carcass.cost,
+  }
+}
+
 // Returns what `earlier` showed in each field where `later` shows something else.
 pub fn replaced(earlier: Carcass, later: Carcass) -> Values {
   var was = Values {}

@@ -4,8 +4,8 @@ import server/access_test { Customer }
 import server/request_search
 import server/scenarios { Reply, TestClient, anonymous, power_loss, start }
 import ./shop {
-  all_waste, at_limit, cut_up, hire, over_limit, set_limit, set_price, side_of_beef, sign_off,
-  signed_in, strike_out, with_server, with_shop,
+  all_waste, amend, at_limit, cut_up, hire, over_limit, set_limit, set_price, side_of_beef,
+  sign_off, signed_in, strike_out, with_server, with_shop,
 }
 
 with scenarios
@@ -81,6 +81,8 @@ fn set_up_crew(name: Str) -> Customer {
   _ = strike_out(manager, "/breakdowns/{breakdowns[1]}")
   _ = strike_out(manager, "/carcasses/{carcasses[3]}")
   _ = cut_up(butcher, carcasses[4], all_waste)
+  _ = amend(manager, carcasses[0], `"label":"Ox","supplier":"hill","bought_on":"2026-03-01"`)
+  _ = amend(manager, carcasses[5], `"species":"beef","kg":100,"cost":450`)
   _ = manager.get("/report?first=2027-01-01&last=2027-12-31&by=butcher")
 
   Customer {

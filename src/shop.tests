@@ -106,6 +106,11 @@ pub fn sign_off(manager: TestClient, id: Str) -> Reply {
   manager.post("/breakdowns/{id}/approve", "")
 }
 
+// `fields` are JSON members, such as `"kg":90`.
+pub fn amend(manager: TestClient, carcass_id: Str, fields: Str) -> Reply {
+  manager.patch("/carcasses/{carcass_id}", "\{{fields},\"reason\":\"A typo\"}")
+}
+
 // `path` is a breakdown's or a carcass's.
 pub fn strike_out(manager: TestClient, path: Str) -> Reply {
   manager.post("{path}/void", `{"reason":"The scale was off"}`)
