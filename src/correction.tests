@@ -1,4 +1,5 @@
-import server/scenarios { Reply, anonymous, kill, start, wait }
+import tasks
+import server/scenarios { Reply, TestClient, anonymous, kill, start, wait }
 import ./shop {
   Shop, all_waste, amend, at_limit, cut_up, over_limit, set_price, strike_out, with_shop,
 }
@@ -208,5 +209,47 @@ test "a cut carcass's weight and cost are corrected only once its breakdown is v
       expect shown(amend(shop.mia, id, `"kg":90,"cost":0`), "", "kg cost") == "90.000 0.00"
       expect shop.bo.get(breakdown).body == voided.body
     }
+  })
+}
+
+test "when a carcass is cut and corrected at once, its breakdown has the cost that it ends up with" {
+  with_shop(shop => {
+    id = shop.buy()
+    replies = simulate(only: [], () => tasks.map_index(2, i => {
+      if i == 0 { cut_up(shop.bo, id, at_limit) } else { amend(shop.mia, id, `"cost":600`) }
+    }))
+
+    outcome = (replies[1].status(), replies[0].json_at("cost"))
+    expect outcome == (200, "600.00") or outcome == (409, "500.00")
+    expect shop.bo.get("/carcasses/{id}").json_at("cost") == outcome.1
+    expect shop.mia.get("/report").json_at("total.closed.cost") == outcome.1
+  })
+}
+
+fn reprice(manager: TestClient, id: Str, cost: Int) -> Reply {
+  amend(manager.with_header("idempotency-key", "key-{cost}"), id, "\"cost\":{cost}")
+}
+
+test "whatever fails, managers who correct at once lose no correction, and a retry adds none" {
+  with_shop(shop => {
+    (id, managers) = (shop.buy(), [shop.olga, shop.mia, shop.max])
+    replies = simulate(() => tasks.map_index(3, i => reprice(managers[i], id, 501 + i)))
+    for i, reply in replies {
+      again = reprice(managers[i], id, 501 + i)
+      expect again.status() == 200
+      if reply.end is :status(200) { expect again.body == reply.body }
+    }
+
+    // Each one replaced the cost that the one before it gave.
+    carcass = shop.bo.get("/carcasses/{id}")
+    expect carcass.int_at("corrections.size") == 3
+    ids = ["olga", "mia", "max"].map(name => shop.id_of(name))
+    var cost = 500
+    for n in 0..3 {
+      expect carcass.json_at("corrections.{n}.was") == "\{\"cost\":{cost}.00}"
+      cost = 501 + (ids.find(carcass.text_at("corrections.{n}.by")) else panic("a manager made it"))
+    }
+
+    expect carcass.json_at("cost") == "{cost}.00"
   })
 }

@@ -4,7 +4,7 @@ import json
 import server/scenarios { Reply, TestClient, kill, start }
 import ./amounts { Kg }
 import ./shop {
-  Shop, all_waste, at_limit, cut_up, over_limit, set_limit, set_price, sign_off, strike_out,
+  Shop, all_waste, amend, at_limit, cut_up, over_limit, set_limit, set_price, sign_off, strike_out,
   with_shop,
 }
 
@@ -48,10 +48,18 @@ fn Purchase.date(self) -> Str {
   if @bought_on == "" { "2027-03-01" } else { @bought_on }
 }
 
+// Each carcass is entered `as_typed`, and each way to cut one adds up to that weight.
+table Invoice | kg: Int | cost: Int {
+  as_typed    | 100     | 500
+  dearer      | 100     | 600
+  lighter     | 90      | 500
+}
+
 type Action =
   | limit_waste(Limit)
   | price_ribeye(WholePrice)
   | buy(Purchase)
+  | correct(Back, Purchase, Invoice)
   | cut(Back, Waste)
   | approve(Back)
   | void(Back)
@@ -61,7 +69,28 @@ type Action =
 type Step = act(Person, Action) | crash
 type Steps = List<Step> where it.size <= 16
 
-data Bought { id: Text, purchase: Purchase, is_void: Bool = false }
+data Bought {
+  id: Text,
+  purchase: Purchase,
+  invoice: Invoice = :as_typed,
+  is_void: Bool = false,
+  corrections: List<(Person, Text)> = [],  // who made each, and its `was`
+}
+
+// Returns the fields that a correction sends, as JSON members, in the order that `was` has them.
+fn Bought.fields(self) -> List<Text> {
+  [
+    "\"supplier\":{quoted_or_null(@purchase.supplier)}",
+    "\"species\":{quoted_or_null(@purchase.species)}",
+    "\"bought_on\":\"{@purchase.date()}\"",
+    "\"kg\":{@invoice.kg}.000",
+    "\"cost\":{@invoice.cost}.00",
+  ]
+}
+
+fn quoted_or_null(code: Str) -> Text {
+  if code == "" { "null" } else { json.quote(code) }
+}
 
 data Entry {
   id: Text,
@@ -70,6 +99,7 @@ data Entry {
   waste: Waste,
   shop_percent: Int,
   ribeye_per_kg: Int,
+  cost: Int,
   shown: Reply,  // the reply to its submission
   approver: Person? = none,
   voider: Person? = none,
@@ -126,10 +156,24 @@ fn Book.act(edit self, who: Person, client: TestClient, action: Action) {
         @carcasses.insert(0, Bought { id: reply.text_at("id"), purchase })
       }
     }
+    :correct(back, purchase, invoice) => {
+      carcass = @carcasses[back]
+      var fixed = Bought { ..carcass, purchase, invoice }
+      reply = amend(client, carcass.id, fixed.fields().join(","))
+      fits_breakdown = invoice == carcass.invoice or @standing(carcass.id) is none
+      if is_done(reply, is_manager, not carcass.is_void and fits_breakdown) {
+        was = carcass.fields().filter(field => not fixed.fields().has(field))
+        if not was.is_empty() { fixed.corrections.push((who, "\{{was.join(",")}}")) }
+        @carcasses[back] = fixed
+      }
+    }
     :cut(back, waste) => {
       carcass = @carcasses[back]
       reply = cut_up(client, carcass.id, waste.body)
-      if is_done(reply, true, not carcass.is_void and @standing(carcass.id) is none) {
+      is_uncut = not carcass.is_void and @standing(carcass.id) is none
+      if is_uncut and carcass.invoice is :lighter {
+        expect reply.status() == 422
+      } else if is_done(reply, true, is_uncut) {
         @entries.insert(0, Entry {
           id: reply.text_at("id"),
           carcass_id: carcass.id,
@@ -137,6 +181,7 @@ fn Book.act(edit self, who: Person, client: TestClient, action: Action) {
           waste,
           shop_percent: @shop_percent,
           ribeye_per_kg: @ribeye_per_kg,
+          cost: carcass.invoice.cost,
           shown: reply,
         })
       }
@@ -186,7 +231,7 @@ fn Book.expect_listed(self, reply: Reply, entries: [Entry]) {
     expect reply.text_at("{at}.carcass_id") == entry.carcass_id
     if entry.waste is :everything {
       expect reply.int_at("{at}.pieces.size") == 0
-      expect reply.json_at("{at}.written_off") == "500.00"
+      expect reply.json_at("{at}.written_off") == "{entry.cost}.00"
     } else {
       expect reply.json_at("{at}.pieces.0.price_per_kg") == "{entry.ribeye_per_kg}.00"
       expect reply.json_at("{at}.written_off") == "0.00"
@@ -212,7 +257,17 @@ fn Book.expect_shown_to(self, reader: TestClient) {
   for i, carcass in @carcasses {
     expect listed.text_at("carcasses.{i}.id") == carcass.id
     expect listed.text_at("carcasses.{i}.status") == @status_of(carcass)
-    expect listed.text_at("carcasses.{i}.bought_on") == carcass.purchase.date()
+    for field in carcass.fields() {
+      name = field.cut(':').0.replace("\"", "")
+      expect "\"{name}\":{listed.json_at("carcasses.{i}.{name}")}" == field
+    }
+
+    expect listed.int_at("carcasses.{i}.corrections.size") == carcass.corrections.size
+    for n, (who, was) in carcass.corrections {
+      expect listed.text_at("carcasses.{i}.corrections.{n}.by") == @ids[Int(who)]
+      expect listed.json_at("carcasses.{i}.corrections.{n}.was") == was
+    }
+
     expect (listed.json_at("carcasses.{i}.voided") != "null") == carcass.is_void
     expect optional_text(listed, "carcasses.{i}.breakdown_id") == @standing(carcass.id)
     history = @entries.filter(entry => entry.carcass_id == carcass.id)
@@ -275,9 +330,10 @@ fn expect_ratio(reply: Reply, path: Str, dividend: Int, divisor: Int) {
 
 fn Book.expect_parts(self, report: Reply, at: Str, covered: [Bought]) {
   for part in ["bought", "uncut", "open", "closed"] {
-    count = covered.count(it => part == "bought" or part == @status_of(it))
+    invoices =
+      covered.filter(it => part == "bought" or part == @status_of(it)).map(it => it.invoice)
     expect ["carcasses", "kg", "cost"].map(name => amount(report, "{at}.{part}.{name}"))
-      == [count * 1_000, count * 100_000, count * 500_000]
+      == [invoices.size, invoices.sum(it => it.kg), invoices.sum(it => it.cost)].map(n => n * 1_000)
   }
 
   closed = @closed_of(covered)
@@ -285,7 +341,7 @@ fn Book.expect_parts(self, report: Reply, at: Str, covered: [Bought]) {
     expect amount(report, "{at}.closed.{name}") == closed.sum(shown => amount(shown, name))
   }
 
-  (kg, cost) = (closed.size * 100_000, closed.size * 500_000)
+  (kg, cost) = (closed.size * 100_000, closed.sum(shown => amount(shown, "cost")))
   salable = closed.sum(shown => amount(shown, "cuts_kg") + amount(shown, "trim_kg"))
   sale_value = closed.sum(shown => amount(shown, "sale_value"))
   expect_ratio(report, "{at}.closed.yield_percent", 100 * salable, kg)
