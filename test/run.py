@@ -65,6 +65,13 @@ def book_largest(token, prices, seed):
     return booked
 
 
+def largest_values(number):
+    """Every field that can be corrected, each different from the next number's."""
+    return {"label": "🐄🐑"[number % 2] * 200, "supplier": f"{number:064}", "species": f"{number:064}",
+            "bought_on": f"2026-03-{1 + number % 28:02}", "kg": 10_000 - number,
+            "cost": 1_000_000_000 - number}
+
+
 def all_open(token):
     found, cursor = [], ""
     while cursor is not None:
@@ -120,6 +127,15 @@ try:
     lost = call(mia, "POST", f"/carcasses/{booked[0]['carcass_id']}/breakdowns", write_off)
     assert lost["status"] == "open" and lost["written_off"] == 1_000_000_000
 
+    # The largest correction, many times over.
+    carcass = {"label": "Ox", "kg": 1, "cost": 1, "max_waste_percent": 0}
+    path = f"/carcasses/{call(mia, 'POST', '/carcasses', carcass)['id']}"
+    sent = [largest_values(number) for number in range(200)]
+    for values in sent:
+        corrected = call(mia, "PATCH", path, values | {"reason": "🐄" * 1_000})
+    assert [it["was"] for it in corrected["corrections"][1:]] == sent[:-1]
+    assert call(mia, "GET", "/carcasses?limit=200")["carcasses"][0] == corrected | sent[-1]
+
     server.terminate()
     assert server.wait(10) == 0, "the server didn't stop cleanly"
 finally:
@@ -154,6 +170,17 @@ try:
     assert report["groups"] == [{"key": None} | report["total"]]
     assert report["total"]["bought"]["carcasses"] == len(carcasses)
     assert report["total"]["closed"]["margin"] == sum(it["margin"] for it in closed)
+
+    # Giving one a supplier moves it to that group, and changes no figure.
+    assert all(it["corrections"] == [] for it in carcasses)
+    correction = {"supplier": "hill", "reason": "as on the invoice"}
+    corrected = call(log_in("mia"), "PATCH", f"/carcasses/{closed[0]['carcass_id']}", correction)
+    assert [it["was"] for it in corrected["corrections"]] == [{"supplier": None}]
+    moved = call(olga, "GET", path)
+    assert (moved["total"], moved["products"]) == (report["total"], report["products"])
+    assert [(it["key"], it["closed"]["carcasses"]) for it in moved["groups"]] == [
+        ("hill", 1), (None, len(closed) - 1)]
+    assert call(olga, "GET", "/breakdowns")["breakdowns"] == as_before
 
     call(olga, "POST", f"/breakdowns/{closed[0]['id']}/void", {"reason": "sent back"})
     call(olga, "POST", f"/carcasses/{closed[0]['carcass_id']}/void", {"reason": "sent back"})
