@@ -49,6 +49,7 @@ fn view(state: State, id: Str, carcass: Carcass) -> CarcassView {
   claim result.kg == carcass.kg and result.cost == carcass.cost
   claim result.max_waste_percent == carcass.max_waste_percent
   claim result.entered == carcass.entered and stamp.shows(result.voided, carcass.voided)
+  claim correction.shows(result.corrections, carcass.corrections)
 
   Carcass { label, kg, cost, max_waste_percent, entered, voided, supplier, species, .. } = carcass
   standing = state.breakdown_of(id)
@@ -128,8 +129,33 @@ fn show(_: SignedIn<Text>, request: Request, id: Str) -> CarcassView {
 
 data WantedCorrection is Json { reason: Reason, values: Flat<Values> }
 
+spec fn can_take(state: State, id: Str, values: Values) -> Bool {
+  carcass = state.carcasses.row(id) else return false
+  keeps_figures =
+    (values.kg else carcass.kg) == carcass.kg and (values.cost else carcass.cost) == carcass.cost
+  carcass.voided is none
+    and Carcass {
+      ..carcass,
+      bought_on: values.bought_on else carcass.bought_on,
+    }.has_possible_date()
+    and (keeps_figures or state.is_uncut(id))
+}
+
 // Returns the carcass as it's to be saved, or fails with the reason why it can't be corrected.
 fn corrected(state: State, tx: Tx, id: Str, wanted: WantedCorrection) -> Carcass {
+  // A server that refused everything would keep `State.rules`, so this says what's accepted.
+  spec values = wanted.values.value
+  claim succeeds == can_take(state, id, values)
+  claim if succeeds and state.carcasses.row(id) is some(saved) {
+    values.turn(saved, result)
+      and if values.turn(saved, saved) {
+        result == saved
+      } else {
+        result.corrections.size == saved.corrections.size + 1
+          and result.corrections.last()?.reason == wanted.reason
+      }
+  }
+
   earlier = error.found(state.carcasses.get(id))
   var later = wanted.values.value.applied_to(earlier)
   if not later.has_possible_date() {

@@ -5,7 +5,7 @@ import server/store
 import ./access { Role }
 import ./breakdown { Breakdown }
 import ./carcass { Carcass }
-import ./correction
+import ./correction { Values }
 import ./product { Price }
 import ./shop_limit { ShopLimit }
 import ./stamp { Stamp }
@@ -175,6 +175,16 @@ pub State is saved_state.Stored {
           new.status() is :open or after.is_small_loss(new)
         }
       }
+
+      // The harm: the book has two weights or two costs for one carcass.
+      proved require if before.has_matching_figures() { after.has_matching_figures() }
+
+      // The harm: nobody can find out what a carcass used to show.
+      proved require every id: Text {
+        if before.carcasses.row(id) is some(earlier) {
+          carcasses.row(id) is some(later) and remembers(later, earlier)
+        }
+      }
     }
 
     breakdowns_stay = breakdowns.all_changes(before.breakdowns, (_, was, now) => {
@@ -236,6 +246,28 @@ fn is_corrected(earlier: Carcass, later: Carcass, tx: Tx) -> Bool {
     and newest.was == correction.replaced(earlier, later)
     and not newest.was.is_empty()
 }
+
+// Whether `later` still has `earlier`'s corrections, and undoing any new one gives what it showed.
+spec fn remembers(later: Carcass, earlier: Carcass) -> Bool {
+  count = earlier.corrections.size
+  undo = later.corrections.get(count)?.was else Values {}
+  later.corrections.size >= count
+    and later.corrections[..count] == earlier.corrections
+    and undo.turn(later, earlier)
+}
+
+// Whether each breakdown that isn't void has its carcass's weight and cost.
+spec fn State.has_matching_figures(self) -> Bool {
+  every id: Text {
+    if @breakdowns.row(id) is some(entry) and entry.voided is none {
+      @carcasses.row(entry.carcass_id) is some(carcass)
+        and entry.costing.carcass_kg == carcass.kg
+        and entry.costing.cost == carcass.cost
+    }
+  }
+}
+
+pub proof fn new_book_has_matching_figures() { claim State {}.has_matching_figures() }
 
 // Whether something can be sold, and the waste is within both the carcass's limit and the shop's.
 spec fn State.is_small_loss(self, entry: Breakdown) -> Bool {
