@@ -52,6 +52,15 @@ And list the carcasses behind one of its figures:
 
     api '/carcasses?first=2026-03-01&last=2026-03-31&supplier=hill&status=closed'
 
+If the invoice says otherwise, correct the carcass:
+
+    api /carcasses/$CARCASS -X PATCH --json '{"supplier": "dale", "bought_on": "2026-02-28",
+      "reason": "as on the invoice"}'
+
+    {"id": "…", "label": "Beef side", "supplier": "dale", "bought_on": "2026-02-28", …,
+     "corrections": [{"by": "…", "at": "…", "reason": "as on the invoice",
+       "was": {"supplier": "hill", "bought_on": "2026-03-01"}}]}
+
 ## Routes
 The owner is also a manager, and a manager can do all that a butcher can.
 
@@ -72,6 +81,7 @@ The owner is also a manager, and a manager can do all that a butcher can.
 | `DELETE /prices/:product` | manager | |
 | `GET /carcasses`, `/carcasses/:id` | staff | The list takes `first`, `last`, `supplier`, `species`, and `status` with `uncut`, `open`, `closed` or `void` |
 | `POST /carcasses` | manager | `label`, `kg`, `cost`, `max_waste_percent`, and optionally `supplier`, `species`, `bought_on` |
+| `PATCH /carcasses/:id` | manager | `reason`, and any of `label`, `supplier`, `species`, `bought_on`, `kg`, `cost` |
 | `POST /carcasses/:id/void` | manager | `reason` |
 | `POST /carcasses/:id/breakdowns` | staff | `pieces` (each a `product` and `kg`), `waste_kg` |
 | `GET /carcasses/:id/breakdowns` | staff | It includes those that are void |
@@ -115,8 +125,18 @@ has a piece shows a `written_off` of 0.00.
 **Leftover cents.** Each piece's share is rounded down to a cent. The cents that are left go one each
 to the pieces that lost the most by that, and to the earlier in the list if two lost the same.
 
-**Mistakes.** Entries aren't edited. A manager voids a wrong breakdown with a reason, and it's then
-submitted again. For a wrong carcass, void its breakdown and then the carcass, and enter it again.
+**Mistakes.** Breakdowns aren't edited. A manager voids a wrong one with a reason, and it's then
+submitted again, at that day's prices. A carcass is corrected, or voided if it's uncut and shouldn't
+count at all.
+
+**Corrections.** A field that's left out stays as it is, and null clears a supplier or a species.
+Values are as at entry, and `bought_on` may be through the day after the carcass was entered, in UTC.
+- A carcass shows its `corrections`, oldest first. Each one's `was` has just the fields that changed,
+  as they showed before. A request that changes no value gets 200 and adds none.
+- Lists, filters, reports and later breakdowns use the corrected values.
+- A new `kg` or `cost` gets 409 `already_cut` while the carcass has a breakdown that isn't void, since
+  its pieces have to add up to both. Void the breakdown, correct the carcass and submit it again.
+- A void carcass gets 409 `void`. A waste limit can't be corrected.
 
 **If an owner's password is lost or stolen,** start the server with an `OWNER_NAME` that nobody has,
 and its `OWNER_PASSWORD`. That adds an owner who can disable, demote or reset any earlier one. After
@@ -125,7 +145,8 @@ a theft, check `GET /staff` too, since the thief may have added people or reset 
 **Going back.** Don't run a build from before the shop's limit on a book where it has been set, or
 that has a write-off. That build usually refuses to start, but it would show the write-off of a
 carcass that cost nothing as closed. A build from before reports refuses to start once a carcass has
-been given a supplier, a species or a purchase date.
+been given a supplier, a species or a purchase date, and one from before corrections refuses once a
+carcass has been corrected.
 
 ## What's proved
 **Of the book,** for every input and every route, including any that's added later:
@@ -139,10 +160,14 @@ been given a supplier, a species or a purchase date.
   void. It always names its author, and only a manager other than them can approve or void an open
   one.
 - Carcasses and breakdowns are never removed or changed, by a later price, a later limit or anything
-  else, except to add an approval or a void mark, which names who gave it and can't be taken off.
+  else, except to add an approval, a void mark or a carcass's correction, which names who gave it
+  and when, and can't be altered or taken off.
+- A correction's `was` has just the fields that changed, as they showed before. No correction changes
+  a carcass's `entered` or its waste limit, or a void carcass.
+- No change leaves a breakdown that isn't void with a weight or a cost other than its carcass's.
 - No change gives a carcass a second breakdown that isn't void.
 - Only a manager changes prices or carcasses.
-- Every new carcass has passed the check on its purchase date. Which dates pass is only tested.
+- Every new or corrected purchase date has passed the check on dates. Which pass is only tested.
 - Only an owner changes the shop's limit, and it names who last changed it and when.
 
 **Of staff,** for every route too:
@@ -156,6 +181,11 @@ been given a supplier, a species or a purchase date.
 carcass isn't void and has no breakdown that counts, every product has a price and the weights add
 up. The entry then has the products and weights that were sent, in order.
 
+**Of correcting a carcass,** for every request that has been read: it's accepted exactly when the
+carcass is in the book and isn't void, its date passes, and it's uncut or keeps its weight and cost.
+It then shows the values that were sent, and its others as before. It gains one correction, with the
+reason that was sent, unless no value changed, and then it's left as it was.
+
 **Of how an entry is shown,** for every saved entry:
 - The yield is the cuts' and trim's share of the carcass, rounded half up, and the waste percentage
   is 100 less that. Sale values and costs per kg are rounded half up too.
@@ -164,8 +194,8 @@ up. The entry then has the products and weights that were sent, in order.
 - The pieces' costs plus `written_off` are what we paid, and `written_off` is 0 if there's a piece.
 - A breakdown's `sale_value` is the sum of its pieces' as shown, and `margin` is that less its cost.
 - A breakdown's status, weights and costs, each piece's product, kind and price, and who submitted,
-  approved or voided it, when and why, are the saved ones. So are a carcass's own fields, with
-  the UTC date of its entry where it has no purchase date.
+  approved or voided it, when and why, are the saved ones. So are a carcass's own fields and its
+  corrections, with the UTC date of its entry where it has no purchase date.
 
 **Of a report,** for every book and every filter:
 - The total counts each carcass that matches and isn't void exactly once, and no other. A group's
@@ -178,13 +208,13 @@ up. The entry then has the products and weights that were sent, in order.
 - Each ratio is worked out from those sums, and is rounded or null as described above.
 - Two books that differ only in their prices and the shop's limit give the same report.
 
-**Where the proofs stop.** They trust the server library's storage, sign-in and JSON. The last three
+**Where the proofs stop.** They trust the server library's storage, sign-in and JSON. The last four
 groups are about the functions that build an entry and a reply, so it's only tested that a route
 calls them with the right entry, and saves or sends their answer. Only showing a breakdown is proved
 never to panic. Nothing can show that two accounts are two people, and whoever starts the server can
 add an owner. Until an owner lowers the shop's limit from 100%, a manager who enters a carcass with
 a high limit needs nobody's approval to cut it. Nor can anything show that the weights are true, or
-that a carcass which one manager voids was really a typo or sent back.
+that a carcass which one manager corrects or voids was really a typo or sent back.
 
 **Also checked as the server runs.** Before each change is saved, it's checked against the rules on
 who may change the book and how, and against its carcass, the shop's limit and the price list. A
@@ -193,11 +223,12 @@ has its carcass's weight and cost, which its proofs rely on. Which piece gets wh
 rules on staff, have no such second check.
 
 **Only tested:** that prices, carcasses, reasons and the shop's limit are saved as sent, and that
-the limit is shown as saved; that a manager's valid approval or voiding is saved; that routes refuse
-with the right error; lists and their filters, and a carcass's `status` and `breakdown_id`; that a
-report has one row for each product and key, in order, and how its ratios are written in JSON; that
-staff get the role that the owner chose; that a new role, a new password or being disabled applies
-at once; that only a later owner can shut out an owner; simultaneous requests; retries; and
-surviving crashes. src/model.tests compares the server with a plain model, and test/run.py sends it
-the largest breakdowns, and opens a book that was saved before the shop had a limit.
+the limit is shown as saved; how a correction's nulls and missing fields are read and written in
+JSON; that a manager's valid approval or voiding is saved; that routes refuse with the right error;
+lists and their filters, and a carcass's `status` and `breakdown_id`; that a report has one row for
+each product and key, in order, and how its ratios are written in JSON; that staff get the role that
+the owner chose; that a new role, a new password or being disabled applies at once; that only a
+later owner can shut out an owner; simultaneous requests; retries; and surviving crashes.
+src/model.tests compares the server with a plain model, and test/run.py sends it the largest
+breakdowns and corrections, and opens a book that was saved before the shop had a limit.
 test/large_report.py reports on 50,000 carcasses.
