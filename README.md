@@ -150,71 +150,79 @@ carcass has been corrected.
 
 ## What's proved
 **Of the book,** for every input and every route, including any that's added later:
-- A breakdown's pieces and waste add up to its carcass's weight. If it has a piece, the pieces'
-  costs add up to the carcass's. No piece's cost is negative.
+- A breakdown's pieces and waste add up to its weight. If it has a piece, the pieces' costs add up
+  to its cost. No piece's cost is negative.
+- A breakdown that isn't void has its carcass's weight and cost. A void one keeps those that it was
+  submitted with, even if the carcass is then corrected.
+- No change gives a carcass a second breakdown that isn't void.
 - Each piece's cost is less than a cent from its exact share by weight times price, at the prices
   listed when it was submitted, and the leftover cents go exactly where the rule above says.
 - A breakdown's limit is the lower of its carcass's and the shop's when it was submitted. One that's
-  over either, or has no piece, starts open.
-- A breakdown is open exactly when it's over its limit or has no piece, and is neither approved nor
-  void. It always names its author, and only a manager other than them can approve or void an open
-  one.
-- Carcasses and breakdowns are never removed or changed, by a later price, a later limit or anything
-  else, except to add an approval, a void mark or a carcass's correction, which names who gave it
-  and when, and can't be altered or taken off.
-- A correction's `was` has just the fields that changed, as they showed before. No correction changes
-  a carcass's `entered` or its waste limit, or a void carcass.
-- No change leaves a breakdown that isn't void with a weight or a cost other than its carcass's.
-- No change gives a carcass a second breakdown that isn't void.
-- Only a manager changes prices or carcasses.
-- Every new or corrected purchase date has passed the check on dates. Which pass is only tested.
+  over that limit, or has no piece, is open until it's approved or voided. No other is ever open.
+- Every breakdown names its author. Only a manager other than its author can approve or void an
+  open one.
+- No carcass or breakdown is ever removed, and a later price or limit changes none. They change only
+  by an approval, a voiding or a carcass's correction. Each of those stays for good, with who made
+  it and when.
+- A correction's `was` has just the fields that changed, as they showed before. A void carcass is
+  never corrected, and nor is any carcass's `entered` or waste limit.
+- Only a manager changes prices, or enters, corrects or voids a carcass.
 - Only an owner changes the shop's limit, and it names who last changed it and when.
+- A purchase date that's entered or corrected is always checked before it's saved. That the check
+  allows just the dates given above is only tested.
 
 **Of staff,** for every route too:
 - Only an owner adds staff, changes a role, disables or enables someone, or resets a password, and
   no route gives anyone the owner's role. The compiler refuses the sign-in library's other ways to
   add, edit or remove an account, apart from changing your own password.
-- Every route but `POST /login` and `GET /healthz` needs a signed-in caller, and `GET /report` needs
-  the role that the server sets for managers' routes. That this shuts out butchers is only tested.
+- Every route but `POST /login` and `GET /healthz` needs a signed-in caller.
+- `GET /report` is marked as a route for managers. That the mark shuts out butchers is only tested.
 
-**Of submitting a breakdown,** for every request that has been read: it's accepted exactly when its
-carcass isn't void and has no breakdown that counts, every product has a price and the weights add
-up. The entry then has the products and weights that were sent, in order.
+**Of submitting a breakdown,** if the request is well formed: it's accepted exactly when the carcass
+is `uncut`, every product has a price and the weights add up. It then has the products and weights
+that were sent, in order.
 
-**Of correcting a carcass,** for every request that has been read: it's accepted exactly when the
-carcass is in the book and isn't void, its date passes, and it's uncut or keeps its weight and cost.
-It then shows the values that were sent, and its others as before. It gains one correction, with the
-reason that was sent, unless no value changed, and then it's left as it was.
+**Of correcting a carcass,** if a manager's request is well formed: it's accepted exactly when the
+carcass is in the book and isn't void, the date passes the check, and the carcass is `uncut` or keeps
+its weight and cost. The carcass then has the values that were sent, and its others as before. If a
+value changed, it gains one correction, with the reason that was sent. Otherwise it's left as it was.
 
-**Of how an entry is shown,** for every saved entry:
+**Of how a breakdown or a carcass is shown:**
 - The yield is the cuts' and trim's share of the carcass, rounded half up, and the waste percentage
   is 100 less that. Sale values and costs per kg are rounded half up too.
-- The cut and trim totals are exact, and with the waste they make up the carcass. `max_waste_kg` is
-  the most whole grams that are within the limit.
-- The pieces' costs plus `written_off` are what we paid, and `written_off` is 0 if there's a piece.
+- The cut and trim totals are exact, and with the waste they make up the breakdown's weight.
+  `max_waste_kg` is the most whole grams that are within the limit.
+- The pieces' costs plus `written_off` make the breakdown's cost, and `written_off` is 0 if there's
+  a piece.
 - A breakdown's `sale_value` is the sum of its pieces' as shown, and `margin` is that less its cost.
-- A breakdown's status, weights and costs, each piece's product, kind and price, and who submitted,
-  approved or voided it, when and why, are the saved ones. So are a carcass's own fields and its
-  corrections, with the UTC date of its entry where it has no purchase date.
+- A breakdown shows what's in the book: its status, weights and costs, each piece's product, kind
+  and price, who submitted, approved or voided it and when, and why it was voided.
+- A carcass shows its saved fields and its corrections. If it has no purchase date, it shows the UTC
+  date of its entry. Its `status` and `breakdown_id` are only tested.
 
 **Of a report,** for every book and every filter:
 - The total counts each carcass that matches and isn't void exactly once, and no other. A group's
-  figures are those of the carcasses that have its key. Which key a carcass has is only tested.
+  figures are those of the carcasses in it. Which group a carcass goes in is only tested.
 - The results and each product's row are sums of what those carcasses' closed breakdowns show. No
   void or open breakdown adds to them.
-- In the total and in each group, uncut, open and closed make bought, cuts, trim and waste make the
-  closed weight, and the margin is the sale value less the cost. The groups make the total, and the
-  products' costs plus `written_off` make the closed cost.
+- In the total and in each group, `uncut`, `open` and `closed` add up to `bought`. Cuts, trim and
+  waste add up to the closed weight, and the margin is the sale value less the cost.
+- The groups add up to the total, and the products' costs plus `written_off` to the closed cost.
 - Each ratio is worked out from those sums, and is rounded or null as described above.
-- Two books that differ only in their prices and the shop's limit give the same report.
+- Changing a price or the shop's limit changes no report.
 
-**Where the proofs stop.** They trust the server library's storage, sign-in and JSON. The last four
-groups are about the functions that build an entry and a reply, so it's only tested that a route
-calls them with the right entry, and saves or sends their answer. Only showing a breakdown is proved
-never to panic. Nothing can show that two accounts are two people, and whoever starts the server can
-add an owner. Until an owner lowers the shop's limit from 100%, a manager who enters a carcass with
-a high limit needs nobody's approval to cut it. Nor can anything show that the weights are true, or
-that a carcass which one manager corrects or voids was really a typo or sent back.
+**Where the proofs stop.**
+- They trust the server library's storage, sign-in and JSON.
+- The proofs on submitting, correcting, showing and reports cover working out the answer. It's only
+  tested that each route passes in what was asked for, and saves or sends that answer.
+- They don't rule out that a request fails with an internal error. That's proved only of working
+  out how a breakdown is shown.
+- They go by the figures that staff enter, so **one manager can still keep a big loss from needing
+  approval.** They can enter or correct the carcass to a lower weight, list waste as a product at
+  0.01 per kg, or void the carcass, which takes it out of reports. Until an owner lowers the shop's
+  limit from 100%, they can also enter the carcass with a high limit. REVIEWS.md has examples.
+- They can't tell that two accounts are two people. An owner can add a manager's account or reset
+  its password, and approve their own breakdown from it. Whoever starts the server can add an owner.
 
 **Also checked as the server runs.** Before each change is saved, it's checked against the rules on
 who may change the book and how, and against its carcass, the shop's limit and the price list. A
@@ -222,13 +230,17 @@ breakdown's totals are checked when it's read from the disk, and a report checks
 has its carcass's weight and cost, which its proofs rely on. Which piece gets which cents, and the
 rules on staff, have no such second check.
 
-**Only tested:** that prices, carcasses, reasons and the shop's limit are saved as sent, and that
-the limit is shown as saved; how a correction's nulls and missing fields are read and written in
-JSON; that a manager's valid approval or voiding is saved; that routes refuse with the right error;
-lists and their filters, and a carcass's `status` and `breakdown_id`; that a report has one row for
-each product and key, in order, and how its ratios are written in JSON; that staff get the role that
-the owner chose; that a new role, a new password or being disabled applies at once; that only a
-later owner can shut out an owner; simultaneous requests; retries; and surviving crashes.
+**Only tested,** besides what's named above:
+- that prices, new carcasses, reasons for voiding and the shop's limit are saved as sent, and that
+  prices and the limit are shown as saved
+- that a manager's valid approval or voiding is saved, and that routes refuse with the right error
+- how a correction's nulls and missing fields are read and written in JSON
+- lists, with their filters and pages
+- that a report has one row for each product and group, in order, and how its ratios are written
+- that staff get the role that the owner chose, that a new role, a new password or being disabled
+  applies at once, and that only a later owner can shut out an owner
+- simultaneous requests, retries and surviving crashes
+
 src/model.tests compares the server with a plain model, and test/run.py sends it the largest
 breakdowns and corrections, and opens a book that was saved before the shop had a limit.
 test/large_report.py reports on 50,000 carcasses.
