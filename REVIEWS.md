@@ -42,6 +42,10 @@ carcass is 100 kg for 500.00, the shop's limit is 40%, Mia is a manager and Bo i
   longest reasons on one carcass.
 - **Size:** 102,000 carcasses with 6 million pieces. A report took under 1 s, twelve at once about
   3 s, and a restart under 3 s. A write among those reports wasn't held up.
-- **Files:** each data file cut short, damaged or removed; the log replaced while in use; a linked
-  folder; a second server. Each time, the server either had the whole book or refused to start or to
-  write. A book also went from the previous build to this one and back, as README.md describes.
+- **Files:** each data file cut short, damaged or removed after a clean stop; the log replaced while
+  in use; a linked folder; a second server. Each time, the server either listed every carcass or
+  refused to start or to write. A book also went from the previous build to this one and back, as
+  README.md describes.
+- **A log cut in half after `kill -9`** is taken for an unfinished write. The server started with 55
+  of 150 carcasses, and logged only that it had dropped an incomplete line. That's the server
+  library's way of starting, so it isn't counted as a bug, but it's a reason to keep backups.
