@@ -8,6 +8,7 @@ import os
 import random
 import subprocess
 import tarfile
+import urllib.error
 import urllib.request
 from concurrent.futures import ThreadPoolExecutor
 from decimal import Decimal
@@ -32,6 +33,14 @@ def call(token, method, path, body=None):
     request = urllib.request.Request(URL + path, data, headers, method=method)
     with urllib.request.urlopen(request, timeout=30) as response:
         return json.loads(response.read(), parse_float=Decimal)
+
+
+def refusal(token, method, path, body):
+    """The status and code that a request is refused with, or None if it's accepted."""
+    try:
+        call(token, method, path, body)
+    except urllib.error.HTTPError as error:
+        return error.code, json.load(error)["error"]
 
 
 def log_in(name):
@@ -185,5 +194,27 @@ try:
     call(olga, "POST", f"/breakdowns/{closed[0]['id']}/void", {"reason": "sent back"})
     call(olga, "POST", f"/carcasses/{closed[0]['carcass_id']}/void", {"reason": "sent back"})
     assert call(olga, "GET", path)["total"]["bought"]["carcasses"] == len(carcasses) - 1
+finally:
+    server.kill()
+    server.wait()
+
+# This has a data folder from the build before `owner_only` (commit 40c6bff), and that build's replies.
+# Mia voided K's open breakdown. She voided A after its approved write-off, and corrected B to 40 kg
+# after its open breakdown, so that the next one closed.
+with tarfile.open(Path(__file__).with_name("hidden-losses.tar.gz")) as archive:
+    archive.extractall()
+replies = json.loads(Path("hidden-losses/replies.json").read_text(), parse_float=Decimal)
+paths = {it["label"]: f"/carcasses/{it['id']}" for it in replies["/carcasses"]["carcasses"]}
+
+server = start({"DATA": "hidden-losses/data"})
+try:
+    mia, why = log_in("mia"), {"reason": "a mistake"}
+    assert refusal(mia, "POST", f"{paths['K']}/void", why) == (403, "owner_only")
+    assert refusal(mia, "POST", f"{paths['A']}/void", why) == (409, "void")
+    assert {path: call(mia, "GET", path) for path in replies} == replies
+
+    call(mia, "POST", f"/breakdowns/{call(mia, 'GET', paths['B'])['breakdown_id']}/void", why)
+    assert refusal(mia, "PATCH", paths["B"], why | {"kg": 30}) == (403, "owner_only")
+    assert call(log_in("olga"), "PATCH", paths["B"], why | {"kg": 100})["kg"] == 100
 finally:
     server.kill()
