@@ -27,6 +27,14 @@ spec fn Breakdown.has_too_much_waste(self) -> Bool {
     > @max_waste_percent.units * @costing.carcass_kg.units
 }
 
+// Whether it started open, whatever has become of it since.
+pub fn Breakdown.needed_approval(self) -> Bool {
+  claim result == (@has_too_much_waste() or @costing.pieces.size == 0)
+
+  @costing.is_write_off()
+    or @costing.waste_kg > max_waste_kg(@costing.carcass_kg, @max_waste_percent)
+}
+
 // This is worked out and not stored, so no route can close a breakdown by setting a field.
 pub fn Breakdown.status(self) -> Status {
   spec is_big_loss = @has_too_much_waste() or @costing.pieces.size == 0
@@ -34,11 +42,5 @@ pub fn Breakdown.status(self) -> Status {
   claim (result is :void) == (@voided is not none)
 
   if @voided is not none { return :void }
-  if @approved is not none { return :closed }
-  if @costing.is_write_off() { return :open }
-  if @costing.waste_kg > max_waste_kg(@costing.carcass_kg, @max_waste_percent) {
-    :open
-  } else {
-    :closed
-  }
+  if @approved is none and @needed_approval() { :open } else { :closed }
 }

@@ -105,12 +105,12 @@ data Entry {
   voider: Person? = none,
 }
 
+// The waste that its carcass accepts is 30%.
+fn Entry.started_open(self) -> Bool { @waste is not :accepted or @shop_percent < 30 }
+
 fn Entry.status(self) -> Str {
   if @voider is not none { return "void" }
-
-  // The waste that its carcass accepts is 30%.
-  is_big_loss = @waste is not :accepted or @shop_percent < 30
-  if is_big_loss and @approver is none { "open" } else { "closed" }
+  if @started_open() and @approver is none { "open" } else { "closed" }
 }
 
 // Carcasses and entries are newest first. `ids` and `is_manager` are by Person.
@@ -125,6 +125,11 @@ data Book {
 
 fn Book.standing(self, carcass_id: Str) -> Text? {
   @entries.first_where(it => it.carcass_id == carcass_id and it.voider is none).map(it => it.id)
+}
+
+// Whether this person has to ask the owner to void the carcass, or to change its weight or cost.
+fn Book.must_ask(self, who: Person, carcass_id: Str) -> Bool {
+  who is not :olga and @entries.any(it => it.carcass_id == carcass_id and it.started_open())
 }
 
 // Expects the status that the model predicts, and returns whether the request was carried out.
@@ -161,7 +166,10 @@ fn Book.act(edit self, who: Person, client: TestClient, action: Action) {
       var fixed = Bought { ..carcass, purchase, invoice }
       reply = amend(client, carcass.id, fixed.fields().join(","))
       fits_breakdown = invoice == carcass.invoice or @standing(carcass.id) is none
-      if is_done(reply, is_manager, not carcass.is_void and fits_breakdown) {
+      is_possible = not carcass.is_void and fits_breakdown
+      if is_manager and is_possible and invoice != carcass.invoice and @must_ask(who, carcass.id) {
+        expect reply.status() == 403 and reply.text_at("error") == "owner_only"
+      } else if is_done(reply, is_manager, is_possible) {
         was = carcass.fields().filter(field => not fixed.fields().has(field))
         if not was.is_empty() { fixed.corrections.push((who, "\{{was.join(",")}}")) }
         @carcasses[back] = fixed
@@ -204,7 +212,10 @@ fn Book.act(edit self, who: Person, client: TestClient, action: Action) {
     :void_carcass(back) => {
       carcass = @carcasses[back]
       reply = strike_out(client, "/carcasses/{carcass.id}")
-      if is_done(reply, is_manager, not carcass.is_void and @standing(carcass.id) is none) {
+      is_uncut = not carcass.is_void and @standing(carcass.id) is none
+      if is_manager and is_uncut and @must_ask(who, carcass.id) {
+        expect reply.status() == 403 and reply.text_at("error") == "owner_only"
+      } else if is_done(reply, is_manager, is_uncut) {
         @carcasses[back].is_void = true
       }
     }
@@ -403,12 +414,11 @@ const opening: List<Step> = [
   :act(:mia, :buy(:hill_lamb)),
 ]
 
-test "the server agrees with a plain model of the book" (steps: Steps, query: Query) {
-  set_time_limit(5m)
+fn expect_as_modeled(steps: [Step], query: Query) {
   with_shop(shop => {
     clients = [shop.olga, shop.mia, shop.bo]
     var book = Book { ids: Person.all.map(person => shop.id_of(person.name)) }
-    for step in opening + steps {
+    for step in steps {
       match step {
         :act(who, action) => book.act(who, clients[Int(who)], action)
         :crash => {
@@ -421,4 +431,16 @@ test "the server agrees with a plain model of the book" (steps: Steps, query: Qu
     book.expect_shown_to(shop.bea)
     book.expect_reported_to(shop.olga, query)
   })
+}
+
+test "the server agrees with a plain model of the book" (steps: Steps, query: Query) {
+  set_time_limit(5m)
+  expect_as_modeled(opening + steps, query)
+}
+
+// Drawn steps seldom get this far by themselves.
+test "it agrees once the newest carcass's breakdown is void" (first: Waste, steps: Steps) {
+  set_time_limit(5m)
+  cut_and_voided: List<Step> = [:act(:bo, :cut(0, first)), :act(:mia, :void(0))]
+  expect_as_modeled(opening + cut_and_voided + steps, :everything)
 }

@@ -3,6 +3,7 @@ import error
 import server/saved_state { Tx }
 import server/store
 import ./access { Role }
+import ./amounts { Cost, Weight }
 import ./breakdown { Breakdown }
 import ./carcass { Carcass }
 import ./correction { Values }
@@ -13,20 +14,27 @@ import ./stamp { Stamp }
 pub data BreakdownIndexes {
   carcass: store.Index<Text>,
   standing: store.Index<Text>,  // by carcass too, but without those that are void
+  big_loss: store.Index<Text>,  // by carcass too, but only those that started open
   status: store.Index<Text>,
 }
 
 pub BreakdownIndexes is store.Indexes<Text, Breakdown> {
   fn add_keys(edit self, _id: Text, entry: Breakdown) {
-    // The rules and the routes both trust this index, so only this claim would notice a slip in it.
+    // The rules and the routes both trust these indexes, so only these claims would notice a slip.
     claim every key: Text {
       @standing.has(key)
         == ((old @standing).has(key) or key == entry.carcass_id and entry.voided is none)
     }
 
+    claim every key: Text {
+      @big_loss.has(key)
+        == ((old @big_loss).has(key) or key == entry.carcass_id and entry.needed_approval())
+    }
+
     @carcass.add(entry.carcass_id)
     @status.add(entry.status().name)
     if entry.voided is none { @standing.add_unique(entry.carcass_id) }
+    if entry.needed_approval() { @big_loss.add(entry.carcass_id) }
   }
 }
 
@@ -79,6 +87,17 @@ pub fn State.uncut_carcass(self, id: Str) -> Carcass {
   carcass
 }
 
+// Whether the carcass has ever had a breakdown that started open, even one that's now void.
+pub fn State.had_big_loss(self, carcass_id: Str) -> Bool {
+  claim result == any id: Text {
+    @breakdowns.row(id) is some(entry)
+      and entry.carcass_id == carcass_id
+      and entry.needed_approval()
+  }
+
+  @breakdowns.count_by(it => it.big_loss, carcass_id) > 0
+}
+
 pub const database = saved_state.Database<State>.new()
 
 pub State is saved_state.Stored {
@@ -89,9 +108,10 @@ pub State is saved_state.Stored {
     // A new table won't compile until it's listed here.
     State { prices, carcasses, breakdowns, shop_limit } = after
     is_manager = tx.role >= Role.manager.rank
+    is_owner = tx.role >= Role.owner.rank
 
     owner_sets_limit = shop_limit == before.shop_limit
-      or tx.role >= Role.owner.rank and shop_limit.set is some(change) and is_signed(change, tx)
+      or is_owner and shop_limit.set is some(change) and is_signed(change, tx)
 
     kept_limit = tx.keeps_rule("only an owner changes the shop's limit", owner_sets_limit)
     proved require kept_limit
@@ -146,6 +166,19 @@ pub State is saved_state.Stored {
     kept_uncut = tx.keeps_rule("only an uncut carcass is voided, and for good", voided_uncut)
     proved require kept_uncut
 
+    losses_stay = carcasses.all_changes(before.carcasses, (id, was, now) => {
+      (some(earlier), some(later)) = (was, now) else return true
+      later.kg == earlier.kg and later.cost == earlier.cost and later.voided == earlier.voided
+        or is_owner
+        or not before.had_big_loss(id)
+    })
+
+    kept_losses = tx.keeps_rule(
+      "after a big loss, only an owner voids a carcass or changes its figures",
+      losses_stay,
+    )
+    proved require kept_losses
+
     starts_right = breakdowns.all_changes(before.breakdowns, (_, was, now) => {
       match (was, now) {
         (none, some(new)) => is_signed(new.submitted, tx) and after.agrees_with(new)
@@ -173,6 +206,16 @@ pub State is saved_state.Stored {
       proved require every id: Text {
         if before.breakdowns.row(id) is none and breakdowns.row(id) is some(new) {
           new.status() is :open or after.is_small_loss(new)
+        }
+      }
+
+      // The harm: a loss that somebody had to look at leaves the reports, or shrinks in them, and
+      // no owner had a say.
+      proved require is_owner or every id: Text {
+        if before.breakdowns.row(id) is some(entry)
+            and Breakdown { ..entry, approved: none, voided: none }.status() is :open
+            and before.as_bought(entry.carcass_id) is some(figures) {
+          after.as_bought(entry.carcass_id) == figures
         }
       }
 
@@ -254,6 +297,12 @@ spec fn remembers(later: Carcass, earlier: Carcass) -> Bool {
   later.corrections.size >= count
     and later.corrections[..count] == earlier.corrections
     and undo.turn(later, earlier)
+}
+
+// The weight and cost that a carcass adds to a report's `bought`, or none if it counts nowhere.
+spec fn State.as_bought(self, carcass_id: Str) -> (Weight, Cost)? {
+  carcass = try @carcasses.row(carcass_id)
+  if carcass.voided is none { (carcass.kg, carcass.cost) } else { none }
 }
 
 // Whether each breakdown that isn't void has its carcass's weight and cost.

@@ -1,7 +1,7 @@
 // These tests break each rule in `State.rules` on purpose. The routes never do, so nothing else
 // would notice if a rule were weakened or removed.
 import time { Date }
-import ./amounts { Cost, PricePerKg, Weight }
+import ./amounts { PricePerKg }
 import ./correction { Correction, Values }
 import ./costing { Piece }
 import ./stamp { Voiding }
@@ -343,8 +343,8 @@ test "a corrected purchase date is from 2000 through the day after its entry" {
   }
 }
 
-fn rule_against_saving(before: State, later: Carcass) -> Text? {
-  broken_rule(before, "mia", :manager, state => state.carcasses.put("c", later))
+fn rule_against_saving(before: State, later: Carcass, role: Role = :manager) -> Text? {
+  broken_rule(before, "mia", role, state => state.carcasses.put("c", later))
 }
 
 test "a cut carcass keeps its weight and cost" {
@@ -354,9 +354,35 @@ test "a cut carcass keeps its weight and cost" {
   )
 
   expect rule_against_saving(stocked(), later) is none
-  expect rule_against_saving(holding(voided_by("max")), later) is none
+  expect rule_against_saving(holding(voided_by("max")), later, :owner) is none
 
   cut = holding(each(wasteful(), approved_by("max")))
-  expect rule_against_saving(cut, later) == "a cut carcass keeps its weight and cost"
+  expect rule_against_saving(cut, later, each(:manager, :owner))
+    == "a cut carcass keeps its weight and cost"
   expect rule_against_saving(cut, from_hill()) is none
+}
+
+test "after a big loss, only an owner voids a carcass or changes its figures" {
+  later = each(
+    Carcass { ..beef(), kg: 90, corrections: [fix(Values { kg: 100 })] },
+    Carcass { ..beef(), cost: 600, corrections: [fix(Values { cost: 500 })] },
+    Carcass { ..beef(), voided: mark("mia") },
+  )
+
+  small = Breakdown { ..voided_by("max"), max_waste_percent: 40 }
+  expect rule_against_saving(holding(small), later) is none
+
+  nothing = costing.divide(100, 500, [], 100) catch _ { panic("the weights add up") }
+  lost = holding(
+    each(
+      voided_by("max"),
+      Breakdown { ..voided_by("max"), approved: by("max") },
+      Breakdown { ..voided_by("max"), costing: nothing, max_waste_percent: 100 },
+    )
+  )
+
+  expect rule_against_saving(lost, later)
+    == "after a big loss, only an owner voids a carcass or changes its figures"
+  expect rule_against_saving(lost, later, :owner) is none
+  expect rule_against_saving(lost, from_hill()) is none
 }
