@@ -1,11 +1,7 @@
 # Notes
 
 ## Open questions about the spec
-- Should a late invoice change the weight or cost of a carcass that's already cut? The ticket on
-  corrections lets a manager correct both, and keeps breakdowns as they are. For a cut carcass, that
-  would break rules 1, 2 and 12, so it gets 409 `already_cut`. The way round is to void the
-  breakdown, correct the carcass and submit the breakdown again, which takes that day's prices.
-  Sharing out a new cost at the old prices would need a new rule from the owner.
+None.
 
 ## What must always hold
 1. Cuts, trim and waste add up to the carcass's weight, to the gram.
@@ -34,6 +30,8 @@
 13. Each carcass that a report covers counts exactly once. A void carcass counts nowhere, and no void
     or open breakdown adds to a yield, a margin or a product.
 14. No change to a price or a waste limit alters a report.
+15. Once a carcass has had a breakdown that needed approval, only an owner voids that carcass or
+    changes its weight or cost.
 
 ## Other rules
 - One server keeps one shop's book, in one currency.
@@ -44,11 +42,13 @@
 - A breakdown with no piece, whose waste is the whole carcass, is a write-off of the whole cost. It
   starts open even if both limits are 100% or the carcass cost nothing, and is otherwise like any
   other breakdown.
-- One manager can void an uncut carcass, for a typo or for meat that's sent back to the supplier. A
-  carcass whose breakdowns are all void is uncut.
-- A carcass's weight and cost can be corrected only while it's uncut. Its void breakdowns keep the
-  weight and cost that they were submitted with. Sending the weight or cost that a cut carcass
-  already has is no change, and isn't refused.
+- One manager can void an uncut carcass, for a typo or for meat that's sent back to the supplier,
+  unless rule 15 applies. A carcass whose breakdowns are all void is uncut.
+- A carcass's weight and cost can be corrected only while it's uncut, even by an owner or for a late
+  invoice. Its void breakdowns keep the weight and cost that they were submitted with. Sending the
+  weight or cost that a carcass already has is no change, and isn't refused.
+- Rule 15 goes by whether a breakdown started open, so no later limit, approval, voiding or
+  correction lifts it. It covers carcasses from before the rule, but what was done to them stands.
 - A correction is compared with what the carcass shows. So for one with no purchase date, sending
   the UTC date of its entry is no change.
 - A correction of a void carcass gets 409 even if it changes nothing, but a bad value gets 400 first.

@@ -81,8 +81,8 @@ The owner is also a manager, and a manager can do all that a butcher can.
 | `DELETE /prices/:product` | manager | |
 | `GET /carcasses`, `/carcasses/:id` | staff | The list takes `first`, `last`, `supplier`, `species`, and `status` with `uncut`, `open`, `closed` or `void` |
 | `POST /carcasses` | manager | `label`, `kg`, `cost`, `max_waste_percent`, and optionally `supplier`, `species`, `bought_on` |
-| `PATCH /carcasses/:id` | manager | `reason`, and any of `label`, `supplier`, `species`, `bought_on`, `kg`, `cost` |
-| `POST /carcasses/:id/void` | manager | `reason` |
+| `PATCH /carcasses/:id` | manager, and an owner for `kg` or `cost` after a big loss | `reason`, and any of `label`, `supplier`, `species`, `bought_on`, `kg`, `cost` |
+| `POST /carcasses/:id/void` | manager, and an owner after a big loss | `reason` |
 | `POST /carcasses/:id/breakdowns` | staff | `pieces` (each a `product` and `kg`), `waste_kg` |
 | `GET /carcasses/:id/breakdowns` | staff | It includes those that are void |
 | `GET /breakdowns`, `/breakdowns/:id` | staff | The list takes `?status=` with `open`, `closed` or `void` |
@@ -135,8 +135,14 @@ Values are as at entry, and `bought_on` may be through the day after the carcass
   as they showed before. A request that changes no value gets 200 and adds none.
 - Lists, filters, reports and later breakdowns use the corrected values.
 - A new `kg` or `cost` gets 409 `already_cut` while the carcass has a breakdown that isn't void, since
-  its pieces have to add up to both. Void the breakdown, correct the carcass and submit it again.
+  its pieces have to add up to both. That goes for an owner too. Void the breakdown, correct the
+  carcass and submit it again, at that day's prices.
 - A void carcass gets 409 `void`. A waste limit can't be corrected.
+
+**After a big loss.** Once a carcass has had a breakdown that started `open`, whatever became of it,
+only an owner may void the carcass or change its `kg` or `cost`. Any other manager gets 403
+`owner_only`, and nothing is saved. Other refusals, such as 409 `already_cut` and `void`, come first.
+Managers still correct its other fields, void its breakdowns and submit new ones.
 
 **If an owner's password is lost or stolen,** start the server with an `OWNER_NAME` that nobody has,
 and its `OWNER_PASSWORD`. That adds an owner who can disable, demote or reset any earlier one. After
@@ -146,7 +152,7 @@ a theft, check `GET /staff` too, since the thief may have added people or reset 
 that has a write-off. That build usually refuses to start, but it would show the write-off of a
 carcass that cost nothing as closed. A build from before reports refuses to start once a carcass has
 been given a supplier, a species or a purchase date, and one from before corrections refuses once a
-carcass has been corrected.
+carcass has been corrected. One from before `owner_only` doesn't keep that rule.
 
 ## What's proved
 **Of the book,** for every input and every route, including any that's added later:
@@ -167,6 +173,8 @@ carcass has been corrected.
 - A correction's `was` has just the fields that changed, as they showed before. A void carcass is
   never corrected, and nor is any carcass's `entered` or waste limit.
 - Only a manager changes prices, or enters, corrects or voids a carcass.
+- Once a carcass has had a breakdown that started open, only an owner voids it or changes its weight
+  or cost.
 - Only an owner changes the shop's limit, and it names who last changed it and when.
 - A purchase date that's entered or corrected is always checked before it's saved. That the check
   allows just the dates given above is only tested.
@@ -183,9 +191,10 @@ is `uncut`, every product has a price and the weights add up. It then has the pr
 that were sent, in order.
 
 **Of correcting a carcass,** if a manager's request is well formed: it's accepted exactly when the
-carcass is in the book and isn't void, the date passes the check, and the carcass is `uncut` or keeps
-its weight and cost. The carcass then has the values that were sent, and its others as before. If a
-value changed, it gains one correction, with the reason that was sent. Otherwise it's left as it was.
+carcass is in the book and isn't void, the date passes the check, and any new weight or cost is
+allowed. That takes an `uncut` carcass, and an owner if it has had a breakdown that started open. The
+carcass then has the values that were sent, and its others as before. If a value changed, it gains
+one correction, with the reason that was sent. Otherwise it's left as it was.
 
 **Of how a breakdown or a carcass is shown:**
 - The yield is the cuts' and trim's share of the carcass, rounded half up, and the waste percentage
@@ -218,9 +227,15 @@ value changed, it gains one correction, with the reason that was sent. Otherwise
 - They don't rule out that a request fails with an internal error. That's proved only of working
   out how a breakdown is shown.
 - They go by the figures that staff enter, so **one manager can still keep a big loss from needing
-  approval.** They can enter or correct the carcass to a lower weight, list waste as a product at
-  0.01 per kg, or void the carcass, which takes it out of reports. Until an owner lowers the shop's
-  limit from 100%, they can also enter the carcass with a high limit. REVIEWS.md has examples.
+  approval.** They can:
+  - enter a carcass with a lower weight or cost. Before it has had a breakdown that started open,
+    they can also lower either, or void the carcass, which takes it out of reports.
+  - list waste as a product at 0.01 per kg.
+  - enter a carcass with a high limit, until an owner lowers the shop's from 100%.
+  - void a breakdown that needed approval, unless it's their own and still open, and then submit
+    one with less waste or leave the carcass `uncut`. Its weight and cost stay in `bought`.
+  - correct any carcass's purchase date, supplier or species, which moves it to another report or
+    group. It stays in the report on the whole book.
 - They can't tell that two accounts are two people. An owner can add a manager's account or reset
   its password, and approve their own breakdown from it. Whoever starts the server can add an owner.
 
@@ -242,5 +257,5 @@ rules on staff, have no such second check.
 - simultaneous requests, retries and surviving crashes
 
 src/model.tests compares the server with a plain model, and test/run.py sends it the largest
-breakdowns and corrections, and opens a book that was saved before the shop had a limit.
-test/large_report.py reports on 50,000 carcasses.
+breakdowns and corrections, and opens books that were saved before the shop had a limit and before
+`owner_only`. test/large_report.py reports on 50,000 carcasses.

@@ -83,6 +83,19 @@ pub fn check_may_void(tx: Tx, entry: Breakdown) {
   }
 }
 
+// This guards voiding a carcass, and changing its weight or cost. After a big loss, either could
+// take that loss out of the reports, and the book can't tell that from an honest typo.
+pub fn check_may_change_figures(tx: Tx, had_big_loss: Bool) {
+  claim succeeds == (tx.role >= Role.owner.rank or not had_big_loss)
+
+  if had_big_loss and tx.role < Role.owner.rank {
+    fail error.forbidden(
+      "this carcass had a breakdown that needed approval, so ask the owner to void it or to change its weight or cost",
+      code: "owner_only",
+    )
+  }
+}
+
 // server/members only lets someone change an account of a lower rank. So a new owner ranks above
 // everyone, and can shut out a thief who has taken over an earlier owner's account.
 pub fn next_owner_rank(staff: [members.Member]) -> Int {

@@ -1,7 +1,9 @@
 // Who may void a carcass, or change its weight or cost, after a breakdown that needed approval.
+import tasks
 import server/scenarios { Reply, kill, start }
 import ./shop {
-  Shop, all_waste, amend, cut_up, ribeye_and_waste, set_limit, sign_off, strike_out, with_shop,
+  Shop, all_waste, amend, cut_up, ribeye_and_waste, set_limit, sign_off, signed_in, strike_out,
+  with_shop,
 }
 
 with scenarios
@@ -109,5 +111,34 @@ test "a manager corrects and voids a carcass that never needed approval, even un
       expect amend(shop.mia, carcass_id, `"kg":99,"cost":510.00`).status() == 200
       expect strike_out(shop.mia, "/carcasses/{carcass_id}").status() == 200
     }
+  })
+}
+
+test "an owner who was added later may do both, and an owner who was demoted may not" {
+  with_carcass((shop, id) => {
+    expect shop.cut_and_void(id, "30", "70") == "open"
+    kill()
+    start(["OWNER_NAME=nora", "OWNER_PASSWORD=nora password"])
+    nora = signed_in("nora")
+    expect nora.patch("/staff/{shop.id_of("olga")}", `{"role":"manager"}`).status() == 200
+
+    expect_owner_only(amend(shop.olga, id, `"cost":400`))
+    expect amend(nora, id, `"cost":400`).status() == 200
+    expect strike_out(nora, "/carcasses/{id}").status() == 200
+  })
+}
+
+test "managers who race the voiding of an open breakdown can't slip in a change" {
+  with_carcass((shop, id) => {
+    waiting = cut_up(shop.bo, id, ribeye_and_waste("30", "70")).text_at("id")
+    replies = simulate(only: [], () => tasks.map_index(3, i => match i {
+      0 => strike_out(shop.mia, "/breakdowns/{waiting}")
+      1 => strike_out(shop.max, "/carcasses/{id}")
+      else => amend(shop.mia, id, `"kg":40`)
+    }))
+
+    expect replies[0].status() == 200
+    expect replies[1..].all(reply => reply.text_at("error") is "already_cut" | "owner_only")
+    expect shop.mia.get("/report").json_at("total.uncut.kg") == "100.000"
   })
 }

@@ -6,7 +6,7 @@ import time { Date }
 import server/http { Created, Reply, Request, Response, SignedIn, Staff }
 import server/saved_state { Tx }
 import server/verbs { Verbs }
-import ./access
+import ./access { Role }
 import ./amounts { Cost, WasteLimit, Weight }
 import ./carcass { Carcass, Label, Species, Status, Supplier }
 import ./carcass_filter { Filter }
@@ -129,23 +129,24 @@ fn show(_: SignedIn<Text>, request: Request, id: Str) -> CarcassView {
 
 data WantedCorrection is Json { reason: Reason, values: Flat<Values> }
 
-spec fn can_take(state: State, id: Str, values: Values) -> Bool {
+spec fn can_take(state: State, tx: Tx, id: Str, values: Values) -> Bool {
   carcass = state.carcasses.row(id) else return false
   keeps_figures =
     (values.kg else carcass.kg) == carcass.kg and (values.cost else carcass.cost) == carcass.cost
+  may_change_figures = tx.role >= Role.owner.rank or not state.had_big_loss(id)
   carcass.voided is none
     and Carcass {
       ..carcass,
       bought_on: values.bought_on else carcass.bought_on,
     }.has_possible_date()
-    and (keeps_figures or state.is_uncut(id))
+    and (keeps_figures or state.is_uncut(id) and may_change_figures)
 }
 
 // Returns the carcass as it's to be saved, or fails with the reason why it can't be corrected.
 fn corrected(state: State, tx: Tx, id: Str, wanted: WantedCorrection) -> Carcass {
   // A server that refused everything would keep `State.rules`, so this says what's accepted.
   spec values = wanted.values.value
-  claim succeeds == can_take(state, id, values)
+  claim succeeds == can_take(state, tx, id, values)
   claim if succeeds and state.carcasses.row(id) is some(saved) {
     values.turn(saved, result)
       and if values.turn(saved, saved) {
@@ -167,12 +168,16 @@ fn corrected(state: State, tx: Tx, id: Str, wanted: WantedCorrection) -> Carcass
   was = correction.replaced(earlier, later)
   if was.is_empty() { return earlier }
 
-  // A breakdown never changes, and its pieces have to add up to its carcass.
-  if (was.kg is not none or was.cost is not none) and state.breakdown_of(id) is not none {
-    fail error.conflict(
-      "void this carcass's breakdown before you correct its weight or cost",
-      code: "already_cut",
-    )
+  if was.kg is not none or was.cost is not none {
+    // A breakdown never changes, and its pieces have to add up to its carcass.
+    if state.breakdown_of(id) is not none {
+      fail error.conflict(
+        "void this carcass's breakdown before you correct its weight or cost",
+        code: "already_cut",
+      )
+    }
+
+    access.check_may_change_figures(tx, state.had_big_loss(id))
   }
 
   later.corrections.push(Correction { stamp: stamp.of(tx), reason: wanted.reason, was })
@@ -192,6 +197,7 @@ fn void(caller: Staff<Text>, request: Request, id: Str, why: VoidRequest) -> Res
   database.write(request, caller, (state, tx) => {
     access.check_manager(tx)
     var carcass = state.uncut_carcass(id)
+    access.check_may_change_figures(tx, state.had_big_loss(id))
     carcass.voided = Voiding { stamp: stamp.of(tx), reason: why.reason }
     state.carcasses.put(id, carcass)
     http.json_of(200, view(state, id, carcass))

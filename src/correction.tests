@@ -206,7 +206,8 @@ test "a cut carcass's weight and cost are corrected only once its breakdown is v
 
       expect paths.map(path => shop.mia.get(path).body) == before
       voided = strike_out(shop.mia, breakdown)
-      expect shown(amend(shop.mia, id, `"kg":90,"cost":0`), "", "kg cost") == "90.000 0.00"
+      corrector = if weights == at_limit { shop.mia } else { shop.olga }
+      expect shown(amend(corrector, id, `"kg":90,"cost":0`), "", "kg cost") == "90.000 0.00"
       expect shop.bo.get(breakdown).body == voided.body
     }
   })
