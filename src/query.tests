@@ -1,0 +1,44 @@
+// What lists and reports do with a slip in their query.
+import server/scenarios { anonymous }
+import ./shop { at_limit, cut_up, with_shop }
+
+with scenarios
+
+test "a list refuses a name that it doesn't take, and an empty status" {
+  with_shop(shop => {
+    mistakes: List<(Text, Text)> = [
+      ("/carcasses?suplier=hill", "suplier"),
+      ("/carcasses?from=2026-03-01&to=2026-03-31", "to"),
+      ("/breakdowns?supplier=dale", "supplier"),
+      ("/breakdowns?status=", "status"),
+      ("/carcasses/{shop.buy()}/breakdowns?status=open", "status"),
+      ("/prices?kind=trim", "kind"),
+      ("/staff?role=butcher", "role"),
+    ]
+
+    for (path, field) in mistakes {
+      reply = shop.bo.get(path)
+      expect reply.status() == 400 and reply.text_at("field") == field
+      expect anonymous().get(path).status() == 401
+    }
+
+    for path in ["/breakdowns?status=open&limit=5&from=", "/carcasses?from=null"] {
+      expect shop.bo.get(path).status() == 200
+    }
+  })
+}
+
+test "a cursor that's empty or isn't the list's own gives the first page" {
+  with_shop(shop => {
+    ids = [shop.buy(), shop.buy()]
+    for id in ids { expect cut_up(shop.bo, id, at_limit).status() == 201 }
+    paths: List<Text> = ["/carcasses", "/breakdowns", "/prices", "/carcasses/{ids[0]}/breakdowns"]
+    cursors = paths[..3].map(path => shop.bo.get("{path}?limit=1").text_at("next"))
+    for i, path in paths {
+      first_page = shop.bo.get(path).body
+      for from in cursors + ["", "null", "2026-03-01"] {
+        expect (shop.bo.get("{path}?from={from}").body == first_page) == (cursors.get(i) != from)
+      }
+    }
+  })
+}
