@@ -25,6 +25,8 @@
 // - A report doesn't add up, or counts a carcass twice, a void one, or a breakdown that isn't
 //   closed. The claims of `report.of` rule that out.
 // - A later price or limit alters a report. `report.ignores_prices_and_limit` rules that out.
+// - A slip in a query passes the whole book off as a part of it. A claim below has each list and
+//   report call `query.check_names`, and query.tests sees that it reads every name that it allows.
 // - A butcher reads a report. A claim below says that its route takes a `Staff` caller.
 // - A manager approves their own work from a second account. The claims below leave accounts to the
 //   owner.
@@ -44,6 +46,7 @@ import ./access { Role }
 import ./breakdowns
 import ./carcasses
 import ./prices
+import ./query
 import ./reports
 import ./staff
 import ./state { database }
@@ -72,7 +75,19 @@ claim never uses members.add_admin_from_env except [add_owner]
 
 spec fn is_by_owner() -> Bool { access.check_owner returned _ }
 
+spec fn shows_one_thing(route: Str) -> Bool {
+  route is "GET /carcasses/:id" | "GET /breakdowns/:id" | "GET /waste-limit" | "GET /healthz"
+}
+
 fn add_routes(edit router: http.Router<Text>) {
+  // No list or report ignores a name in its query. A new route that reads is taken for a list,
+  // unless it's named in `shows_one_thing`.
+  claim before http.answers(by, request, answer) {
+    if by is :route(route) and answer is :passed(_) {
+      route.writes or shows_one_thing(route.text) or query.check_names(request) returned _
+    }
+  }
+
   staff.add_routes(edit router)
   prices.add_routes(edit router)
   waste_limit.add_routes(edit router)

@@ -42,3 +42,34 @@ test "a cursor that's empty or isn't the list's own gives the first page" {
     }
   })
 }
+
+// The names that README.md gives for each. `:id` is a carcass's.
+table Listing | path: Str                   | takes: Str {
+  carcasses   | "/carcasses"                | "first last supplier species status limit from"
+  breakdowns  | "/breakdowns"               | "status limit from"
+  history     | "/carcasses/:id/breakdowns" | "limit from"
+  prices      | "/prices"                   | "limit from"
+  staff       | "/staff"                    | ""
+  report      | "/report"                   | "first last supplier species by"
+}
+
+test "a list reads each name that it takes, and refuses any other" (drawn: List<Text>) {
+  with_shop(shop => {
+    id = shop.buy()
+    known: List<Text> = Listing.all.flat_map(it => it.takes.words().map(name => "{name}"))
+    for listing in Listing.all {
+      path = listing.path.replace(":id", id)
+      for name in Set.of(known + drawn.first_items(3).map(it => it.first_bytes(100))) {
+        is_taken = listing.takes.words().has(name)
+
+        // No value is ever this byte, and only `from` may be empty.
+        for value in if name == "from" and is_taken { ["%ff", "a&from=b"] } else { ["%ff", ""] } {
+          reply = shop.mia.get("{path}?{name.percent_encode()}={value}")
+          expect reply.status() == 400
+          expect name == "" or reply.text_at("field") == name
+          expect reply.text_at("message").contains("isn't something that") == not is_taken
+        }
+      }
+    }
+  })
+}
