@@ -32,6 +32,7 @@ None.
 14. No change to a price or a waste limit alters a report.
 15. Once a carcass has had a breakdown that needed approval, only an owner voids that carcass or
     changes its weight or cost.
+16. No list ignores a query name that it's sent.
 
 ## Other rules
 - One server keeps one shop's book, in one currency.
@@ -72,8 +73,9 @@ None.
   purchase date is the same as leaving it out.
 - A breakdown's sale value adds its pieces' rounded sale values, and a report adds what the
   breakdowns show. A report's ratios come from its sums, with a half going away from zero.
-- In the query of a report or of the list of carcasses, an empty filter such as `supplier=` is a bad
-  value. `first` and `last` may be any dates. Only a report refuses a name that it doesn't know.
+- In the query of a list or a report, `first` and `last` may be any dates. A bad value is reported
+  ahead of an unknown name, and either ahead of 404 for a carcass that isn't in the book. Routes
+  other than lists and reports ignore their query.
 - A report is never paged or cut short. Its products and groups are in the order of their bytes, so
   `a-10` comes before `a-2`.
 - Carcasses and breakdowns are listed newest first by entry, and prices by code.

@@ -90,11 +90,14 @@ The owner is also a manager, and a manager can do all that a butcher can.
 | `POST /breakdowns/:id/void` | manager, and another one if it's open | `reason` |
 | `GET /report` | manager | Optionally `first`, `last`, `supplier`, `species`, and `by` with `supplier`, `species`, `month` or `butcher` |
 
-Weights are in kg with up to three decimal places, and money and percentages have up to two. Lists
-other than staff take `?limit=` (up to 200) and `?from=`, which is the last page's `next`. Errors look
+Weights are in kg with up to three decimal places, and money and percentages have up to two. Errors look
 like `{"error": "weights_differ", "message": "…"}`. To retry a write safely, send it with the same
 `Idempotency-Key` header, and use a new key for each new write. A repeat of adding staff or resetting
 a password gets 409 `already_done` in place of the first reply.
+
+**Lists.** All but staff take `?limit=` (up to 200) and `?from=`, which is the last page's `next`. A
+`from` that's empty or isn't that list's cursor gives the first page. A name that the list doesn't
+take gets 400 with that name in `field`, and so does a bad value, such as an empty `status=`.
 
 **Purchases.** `supplier` and `species` have the form of a product's code, and are null if they're
 left out. `bought_on` is from 2000-01-01 through tomorrow in UTC, and is the UTC date of entry if
@@ -185,6 +188,10 @@ carcass has been corrected. One from before `owner_only` doesn't keep that rule.
   add, edit or remove an account, apart from changing your own password.
 - Every route but `POST /login` and `GET /healthz` needs a signed-in caller.
 - `GET /report` is marked as a route for managers. That the mark shuts out butchers is only tested.
+
+**Of lists and reports,** including any that's added later: none is sent until every name in its
+query has been found among the names that its route allows. That those are just the names that it
+reads is only tested.
 
 **Of submitting a breakdown,** if the request is well formed: it's accepted exactly when the carcass
 is `uncut`, every product has a price and the weights add up. It then has the products and weights

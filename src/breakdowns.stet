@@ -13,6 +13,7 @@ import ./carcass { Carcass }
 import ./costing { Costing, Piece }
 import ./paging { PageSize, WantedPage }
 import ./product { Price, ProductCode }
+import ./query
 import ./stamp { Voiding, VoidRequest }
 import ./state { database, State }
 
@@ -121,9 +122,11 @@ fn list_of(take page: store.Page<BreakdownView>) -> BreakdownList {
   BreakdownList { breakdowns: page.items, next: page.next }
 }
 
-data Search is http.Query { status: Status?, from: Text = "", limit: PageSize = paging.usual_size }
+data Search { status: Status?, from: Text = "", limit: PageSize = paging.usual_size }
+Search is http.Query { null_is_none = false }
 
 fn list(_: SignedIn<Text>, request: Request, wanted: Search) -> BreakdownList {
+  query.check_names(request, "this list", ["status", "limit", "from"])
   database.read(request, state => {
     list_of(match wanted.status {
       some(status) => state.breakdowns
@@ -138,6 +141,7 @@ fn list(_: SignedIn<Text>, request: Request, wanted: Search) -> BreakdownList {
 }
 
 fn history(_: SignedIn<Text>, request: Request, id: Str, wanted: WantedPage) -> BreakdownList {
+  query.check_names(request, "this list", ["limit", "from"])
   database.read(request, state => {
     if not state.carcasses.has(id) { fail error.not_found() }
     newest_first = state.breakdowns.all_with_key(it => it.carcass, id).reversed()

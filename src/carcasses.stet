@@ -12,6 +12,7 @@ import ./carcass { Carcass, Label, Species, Status, Supplier }
 import ./carcass_filter { Filter }
 import ./correction { Correction, CorrectionView, Values }
 import ./paging { WantedPage }
+import ./query
 import ./stamp { Reason, Stamp, Voiding, VoidingView, VoidRequest }
 import ./state { database, State }
 
@@ -110,6 +111,8 @@ fn list(
   only: WantedStatus,
   wanted: WantedPage,
 ) -> CarcassList {
+  names = ["first", "last", "supplier", "species", "status", "limit", "from"]
+  query.check_names(request, "this list", names)
   filter.check_dates()
   database.read(request, state => {
     newest_first = state.carcasses.all().reversed()

@@ -30,11 +30,11 @@ test "carcasses are listed in pages, newest first" {
   })
 }
 
-test "a list with a bad filter is refused, and a name that it doesn't know is ignored" {
+test "a list with a bad filter or an unknown name is refused" {
   with_shop(shop => {
     mistakes = [
       "status=cut", "status=", "supplier=Hill", "supplier=", "species=a&species=b", "last=2026-3-1",
-      "first=2026-02-29", "first=2026-04-01&last=2026-03-31",
+      "first=2026-02-29", "first=2026-04-01&last=2026-03-31", "suplier=hill",
     ]
 
     for query in mistakes {
@@ -42,7 +42,7 @@ test "a list with a bad filter is refused, and a name that it doesn't know is ig
       expect reply.status() == 400 and reply.text_at("field") == query.cut('=').0
     }
 
-    expect shop.bo.get("/carcasses?suplier=hill&from=").status() == 200
+    expect shop.bo.get("/carcasses?supplier=hill&from=").status() == 200
   })
 }
 

@@ -7,6 +7,7 @@ import ./access
 import ./amounts { PricePerKg }
 import ./paging { WantedPage }
 import ./product { Kind, Price, ProductCode }
+import ./query
 import ./state { database }
 
 pub fn add_routes(edit router: http.Router<Text>) {
@@ -26,6 +27,7 @@ data PriceList { prices: List<PriceView>, next: Text? }
 PriceList is Json { writes_null = true }
 
 fn list(_: SignedIn<Text>, request: Request, wanted: WantedPage) -> PriceList {
+  query.check_names(request, "this list", ["limit", "from"])
   database.read(request, state => {
     page = state.prices.all().page(wanted.from, wanted.limit, (code, price) => view(code, price))
     PriceList { prices: page.items, next: page.next }

@@ -7,6 +7,7 @@ import server/http { Anyone, Created, NoLimit, Reply, Request, Response, SignedI
 import server/members { Member }
 import server/verbs { Verbs }
 import ./access { Role }
+import ./query
 import ./state { database }
 
 pub fn add_routes(edit router: http.Router<Text>) {
@@ -54,7 +55,8 @@ fn change_password(caller: SignedIn<Text>, request: Request, form: PasswordChang
 
 data StaffList is Json { staff: List<StaffView> }
 
-fn list(_: SignedIn<Text>) -> StaffList {
+fn list(_: SignedIn<Text>, request: Request) -> StaffList {
+  query.check_names(request, "this list", [])
   StaffList { staff: database.members().list().items.map(view) }
 }
 
