@@ -79,7 +79,7 @@ The owner is also a manager, and a manager can do all that a butcher can.
 | `GET /prices` | staff | |
 | `PUT /prices/:product` | manager | `kind` (`cut` or `trim`), `price_per_kg` |
 | `DELETE /prices/:product` | manager | |
-| `GET /carcasses`, `/carcasses/:id` | staff | The list takes `first`, `last`, `supplier`, `species`, and `status` with `uncut`, `open`, `closed` or `void` |
+| `GET /carcasses`, `/carcasses/:id` | staff | The list takes `first`, `last`, `supplier`, `species`, `status` with `uncut`, `open`, `closed` or `void`, and `without` with `supplier` or `species` |
 | `POST /carcasses` | manager | `label`, `kg`, `cost`, `max_waste_percent`, and optionally `supplier`, `species`, `bought_on` |
 | `PATCH /carcasses/:id` | manager, and an owner for `kg` or `cost` after a big loss | `reason`, and any of `label`, `supplier`, `species`, `bought_on`, `kg`, `cost` |
 | `POST /carcasses/:id/void` | manager, and an owner after a big loss | `reason` |
@@ -90,18 +90,22 @@ The owner is also a manager, and a manager can do all that a butcher can.
 | `POST /breakdowns/:id/void` | manager, and another one if it's open | `reason` |
 | `GET /report` | manager | Optionally `first`, `last`, `supplier`, `species`, and `by` with `supplier`, `species`, `month` or `butcher` |
 
-Weights are in kg with up to three decimal places, and money and percentages have up to two. Errors look
-like `{"error": "weights_differ", "message": "…"}`. To retry a write safely, send it with the same
-`Idempotency-Key` header, and use a new key for each new write. A repeat of adding staff or resetting
-a password gets 409 `already_done` in place of the first reply.
+Weights are in kg with up to three decimal places, and money and percentages have up to two. Errors
+look like `{"error": "weights_differ", "message": "…"}`. To retry a write safely, send it with the
+same `Idempotency-Key` header, and use a new key for each new write. A repeat of adding staff or
+resetting a password gets 409 `already_done` in place of the first reply.
 
-**Lists.** All but staff take `?limit=` (up to 200) and `?from=`, which is the last page's `next`. A
-`from` that's empty or isn't that list's cursor gives the first page. A name that the list doesn't
-take gets 400 with that name in `field`, and so does a bad value, such as an empty `status=`.
+**Lists.** Every list but `GET /staff` takes `?limit=` (up to 200) and `?from=`, which is the last
+page's `next`. A `from` that's empty or isn't that list's cursor gives the first page. A name that
+the list doesn't take gets 400 with that name in `field`, and so does a bad value, such as an empty
+`status=`.
 
 **Purchases.** `supplier` and `species` have the form of a product's code, and are null if they're
 left out. `bought_on` is from 2000-01-01 through tomorrow in UTC, and is the UTC date of entry if
-it's left out. `first` and `last` in a query are purchase dates, and both are included.
+it's left out. `first` and `last` in a query are purchase dates, and both are included. To list the
+carcasses in a report's null group, use `without=supplier` or `without=species`, which keeps those
+where that field is null. It combines with the other filters, but a list takes only one `without`,
+and a report takes none.
 
 **Reports.** A report covers every carcass that matches and isn't void, as the book stands at one
 moment. Each is in `bought`, and in `uncut`, `open` or `closed` by its breakdown that isn't void. Only

@@ -101,23 +101,34 @@ fn enter(caller: Staff<Text>, request: Request, new: NewCarcass) -> Response {
 data CarcassList { carcasses: List<CarcassView>, next: Text? }
 CarcassList is Json { writes_null = true }
 
-data WantedStatus { status: Status? }
-WantedStatus is http.Query { null_is_none = false }
+type OptionalField = supplier | species
+
+fn OptionalField.is_set_in(self, carcass: Carcass) -> Bool {
+  match self {
+    :supplier => carcass.supplier is not none
+    :species => carcass.species is not none
+  }
+}
+
+// The filters that the list takes, and a report doesn't.
+data ListFilter { status: Status?, without: OptionalField? }
+ListFilter is http.Query { null_is_none = false }
 
 fn list(
   _: SignedIn<Text>,
   request: Request,
   filter: Filter,
-  only: WantedStatus,
+  only: ListFilter,
   wanted: WantedPage,
 ) -> CarcassList {
-  names = ["first", "last", "supplier", "species", "status", "limit", "from"]
+  names = ["first", "last", "supplier", "species", "status", "without", "limit", "from"]
   query.check_names(request, "this list", names)
   filter.check_dates()
   database.read(request, state => {
     newest_first = state.carcasses.all().reversed()
     page = newest_first.page(wanted.from, wanted.limit, (id, carcass) => {
       if not filter.matches(carcass) { return none }
+      if only.without is some(field) and field.is_set_in(carcass) { return none }
       shown = view(state, id, carcass)
       if only.status is none or only.status == shown.status { shown } else { none }
     })

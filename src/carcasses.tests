@@ -1,6 +1,7 @@
+import json
 import tasks
-import server/scenarios { anonymous, wait }
-import ./shop { at_limit, cut_up, side_of_beef, strike_out, with_shop }
+import server/scenarios { TestClient, anonymous, wait }
+import ./shop { amend, at_limit, cut_up, side_of_beef, strike_out, with_shop }
 
 with scenarios
 
@@ -34,7 +35,8 @@ test "a list with a bad filter or an unknown name is refused" {
   with_shop(shop => {
     mistakes = [
       "status=cut", "status=", "supplier=Hill", "supplier=", "species=a&species=b", "last=2026-3-1",
-      "first=2026-02-29", "first=2026-04-01&last=2026-03-31", "suplier=hill",
+      "first=2026-02-29", "first=2026-04-01&last=2026-03-31", "suplier=hill", "without=",
+      "without=label", "without=supplier&without=species", "without=supplier&without=supplier",
     ]
 
     for query in mistakes {
@@ -119,6 +121,43 @@ test "a purchase date may be from 2000 through tomorrow, which begins at midnigh
     expect shop.mia.post("/carcasses", with_field("bought_on", "2027-03-03")).status() == 400
     wait(5m)
     expect shop.mia.post("/carcasses", with_field("bought_on", "2027-03-03")).status() == 201
+  })
+}
+
+// Returns the labels on each page of a list.
+fn pages(reader: TestClient, query: Str) -> List<Text> {
+  var found = List<Text>(), cursor: Text? = ""
+  while cursor is some(from) {
+    page = reader.get("/carcasses?{query}&from={from}")
+    labels = List.filled_by(page.int_at("carcasses.size"), i => page.text_at("carcasses.{i}.label"))
+    found.push(labels.join(""))
+    cursor = json.decode<Text?>(page.json_at("next"))
+  }
+
+  found
+}
+
+test "the carcasses that have no supplier, or no species, are listed by themselves" {
+  with_shop(shop => {
+    bodies: List<Text> = [
+      with_field("species", "beef").replace("Beef side", "F"),
+      with_field("supplier", "null").replace("Beef side", "G"),
+      side_of_beef.replace("Beef side", "H"),
+      side_of_beef.replace("Beef side", "J"),
+    ]
+
+    ids = bodies.map(body => shop.mia.post("/carcasses", body).text_at("id"))
+    expect strike_out(shop.mia, "/carcasses/{ids[3]}").status() == 200
+
+    expect pages(shop.bo, "without=supplier") == ["JHF"]
+    expect pages(shop.bo, "without=supplier&limit=1") == ["J", "H", "F"]
+    expect pages(shop.bo, "without=supplier&status=uncut") == ["HF"]
+    expect pages(shop.bo, "without=supplier&species=beef") == ["F"]
+    expect pages(shop.bo, "without=supplier&supplier=null") == [""]
+    expect pages(shop.bo, "without=species") == ["JHG"]
+
+    expect amend(shop.mia, ids[0], `"supplier":"hill"`).status() == 200
+    expect pages(shop.bo, "without=supplier") == ["JH"]
   })
 }
 

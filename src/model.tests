@@ -386,6 +386,12 @@ fn Book.expect_reported_to(self, manager: TestClient, query: Query) {
       == matching.filter(it => @status_of(it) == status).map(it => it.id)
   }
 
+  for field in ["supplier", "species"] {
+    listed = manager.get("/carcasses?{query.text}&without={field}")
+    expect List.filled_by(listed.int_at("carcasses.size"), i => listed.text_at("carcasses.{i}.id"))
+      == matching.filter(it => @key_of(it, field) == "").map(it => it.id)
+  }
+
   covered = matching.filter(it => not it.is_void)
   for by in ["supplier", "species", "month", "butcher"] {
     report = manager.get("/report?{query.text}&by={by}")

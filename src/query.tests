@@ -45,7 +45,7 @@ test "a cursor that's empty or isn't the list's own gives the first page" {
 
 // The names that README.md gives for each. `:id` is a carcass's.
 table Listing | path: Str                   | takes: Str {
-  carcasses   | "/carcasses"                | "first last supplier species status limit from"
+  carcasses   | "/carcasses"                | "first last supplier species status without limit from"
   breakdowns  | "/breakdowns"               | "status limit from"
   history     | "/carcasses/:id/breakdowns" | "limit from"
   prices      | "/prices"                   | "limit from"

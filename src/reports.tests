@@ -17,7 +17,7 @@ test "a report with a bad value or an unknown name is refused" {
     mistakes = [
       "first=2026-3-1", "last=2026-02-29", "first=2026-04-01&last=2026-03-31", "supplier=Hill",
       "supplier=", "species=a&species=b", "suplier=hill", "status=closed", "limit", "by=product",
-      "by=",
+      "by=", "without=supplier",
     ]
 
     for query in mistakes {

@@ -66,6 +66,7 @@ try:
     assert all(row["closed"]["cost"] == 1_000_000_000 for row in report["groups"])
 
     # A list has to look at every carcass to find that there are no more.
-    assert Client(token).call("GET", "/carcasses?status=open") == {"carcasses": [], "next": None}
+    for query in ["status=open", "without=supplier"]:
+        assert Client(token).call("GET", f"/carcasses?{query}") == {"carcasses": [], "next": None}
 finally:
     server.kill()
