@@ -73,9 +73,9 @@ None.
   purchase date is the same as leaving it out.
 - A breakdown's sale value adds its pieces' rounded sale values, and a report adds what the
   breakdowns show. A report's ratios come from its sums, with a half going away from zero.
-- In the query of a list or a report, `first` and `last` may be any dates. A bad value is reported
-  ahead of an unknown name, and either ahead of 404 for a carcass that isn't in the book. Routes
-  other than lists and reports ignore their query.
+- In the query of a list or a report, `first` and `last` may be any dates. A malformed value is
+  reported ahead of an unknown name, and either ahead of 404 for a carcass that isn't in the book.
+  Routes other than lists and reports ignore their query.
 - A report is never paged or cut short. Its products and groups are in the order of their bytes, so
   `a-10` comes before `a-2`.
 - Carcasses and breakdowns are listed newest first by entry, and prices by code.

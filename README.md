@@ -103,9 +103,9 @@ the list doesn't take gets 400 with that name in `field`, and so does a bad valu
 **Purchases.** `supplier` and `species` have the form of a product's code, and are null if they're
 left out. `bought_on` is from 2000-01-01 through tomorrow in UTC, and is the UTC date of entry if
 it's left out. `first` and `last` in a query are purchase dates, and both are included. To list the
-carcasses in a report's null group, use `without=supplier` or `without=species`, which keeps those
-where that field is null. It combines with the other filters, but a list takes only one `without`,
-and a report takes none.
+carcasses whose supplier or species is null, void ones included, use `without=supplier` or
+`without=species`. It combines with the other filters, but the list takes only one `without`, and a
+report takes none.
 
 **Reports.** A report covers every carcass that matches and isn't void, as the book stands at one
 moment. Each is in `bought`, and in `uncut`, `open` or `closed` by its breakdown that isn't void. Only
@@ -193,9 +193,9 @@ carcass has been corrected. One from before `owner_only` doesn't keep that rule.
 - Every route but `POST /login` and `GET /healthz` needs a signed-in caller.
 - `GET /report` is marked as a route for managers. That the mark shuts out butchers is only tested.
 
-**Of lists and reports,** including any that's added later: none is sent until every name in its
-query has been found among the names that its route allows. That those are just the names that it
-reads is only tested.
+**Of lists and reports,** including any that's added later with `router.read`: none is sent until
+every name in its query has been found among the names that its route allows. That those are just
+the names that it reads is only tested.
 
 **Of submitting a breakdown,** if the request is well formed: it's accepted exactly when the carcass
 is `uncut`, every product has a price and the weights add up. It then has the products and weights
@@ -203,9 +203,9 @@ that were sent, in order.
 
 **Of correcting a carcass,** if a manager's request is well formed: it's accepted exactly when the
 carcass is in the book and isn't void, the date passes the check, and any new weight or cost is
-allowed. That takes an `uncut` carcass, and an owner if it has had a breakdown that started open. The
-carcass then has the values that were sent, and its others as before. If a value changed, it gains
-one correction, with the reason that was sent. Otherwise it's left as it was.
+allowed. That takes an `uncut` carcass, and an owner if it has had a breakdown that started open.
+The carcass then has the values that were sent, and its others as before. If a value changed, it
+gains one correction, with the reason that was sent. Otherwise it's left as it was.
 
 **Of how a breakdown or a carcass is shown:**
 - The yield is the cuts' and trim's share of the carcass, rounded half up, and the waste percentage
