@@ -2,7 +2,8 @@ import json
 import tasks
 import server/scenarios { wait }
 import ./shop {
-  all_waste, at_limit, cut_up, over_limit, set_limit, set_price, sign_off, strike_out, with_shop,
+  all_waste, at_limit, cut_up, over_limit, ribeye_and_waste, set_limit, set_price, sign_off,
+  strike_out, with_shop,
 }
 
 with scenarios
@@ -308,5 +309,28 @@ test "breakdowns are listed by status and by carcass, newest first" {
     first = shop.bo.get("/breakdowns?status=closed&limit=1")
     expect ids_in(first) == [waiting]
     expect ids_in(shop.bo.get("/breakdowns?status=closed&from={first.text_at("next")}")) == [closed]
+  })
+}
+
+test "a breakdown with a piece too many is refused" {
+  with_shop(shop => {
+    pieces = List.filled(1_001, `{"product":"ribeye","kg":0.05}`).join(",")
+    reply = cut_up(shop.bo, shop.buy(), "\{\"pieces\":[{pieces}],\"waste_kg\":49.95}")
+    expect reply.status() == 400 and reply.text_at("field") == "pieces"
+  })
+}
+
+test "an approval stands after its manager is demoted and disabled" {
+  with_shop(shop => {
+    id = cut_up(shop.bo, shop.buy_with_limit("40"), ribeye_and_waste("30", "70")).text_at("id")
+    expect sign_off(shop.max, id).status() == 200
+    max_id = shop.id_of("max")
+    expect shop.olga.patch("/staff/{max_id}", `{"role":"butcher","disabled":true}`).status() == 200
+
+    kept = shop.bo.get("/breakdowns/{id}")
+    expect kept.text_at("status") == "closed" and kept.text_at("approved.by") == max_id
+    report = shop.mia.get("/report")
+    expect report.int_at("total.closed.carcasses") == 1
+    expect report.json_at("total.closed.margin") == "400.00"
   })
 }

@@ -189,3 +189,30 @@ test "when a carcass is cut and voided at once, only one of them happens" {
     expect statuses == [201, 409] or statuses == [409, 200]
   })
 }
+
+test "the refusal of a purchase date gives its range, at entry and in a correction" {
+  with_shop(shop => {
+    entered = shop.mia.post("/carcasses", with_field("bought_on", "1999-12-31"))
+    expect entered.status() == 400
+    expect entered.text_at("message")
+      == "bought_on: must be from 2000-01-01 through tomorrow in UTC"
+
+    corrected = amend(shop.mia, shop.buy(), `"bought_on":"1999-12-31"`)
+    expect corrected.status() == 400
+    expect corrected.text_at("message")
+      == "bought_on: must be from 2000-01-01 through the day after entry, in UTC"
+  })
+}
+
+test "a label or a reason that's a character too long is refused" {
+  with_shop(shop => {
+    long_label = shop.mia.post("/carcasses", side_of_beef.replace("Beef side", "a".repeat(201)))
+    expect long_label.status() == 400 and long_label.text_at("field") == "label"
+
+    (path, why) =
+      ("/carcasses/{shop.buy()}", json.object().put("reason", "a".repeat(1_001)).finish())
+    for reply in [shop.mia.patch(path, why), shop.mia.post("{path}/void", why)] {
+      expect reply.status() == 400 and reply.text_at("field") == "reason"
+    }
+  })
+}

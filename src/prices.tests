@@ -19,7 +19,10 @@ test "a bad price is refused, and never rounded" {
     }
 
     expect set_price(olga, "bone", "waste", "1").text_at("field") == "kind"
-    expect set_price(olga, "Ribeye", "cut", "1").text_at("field") == "product"
+    bad_code = set_price(olga, "Ribeye", "cut", "1")
+    expect bad_code.status() == 400 and bad_code.text_at("field") == "product"
+    expect bad_code.text_at("message")
+      == "product: must be 1 to 64 lower-case letters, digits or hyphens"
   })
 }
 

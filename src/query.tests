@@ -1,6 +1,6 @@
 // What lists and reports do with a slip in their query.
 import server/scenarios { anonymous }
-import ./shop { at_limit, cut_up, with_shop }
+import ./shop { at_limit, cut_up, ribeye_and_waste, set_price, strike_out, with_shop }
 
 with scenarios
 
@@ -69,6 +69,69 @@ test "a list reads each name that it takes, and refuses any other" (drawn: List<
           expect name == "" or reply.text_at("field") == name
           expect reply.text_at("message").contains("isn't something that") == not is_taken
         }
+      }
+    }
+  })
+}
+
+test "a query with two slips is refused for the one that's checked first" {
+  with_shop(shop => {
+    mistakes = [
+      ("/carcasses?suplier=hill&limit=0", "limit"),
+      ("/carcasses?first=2026-04-01&last=2026-03-01&x=1", "x"),
+      ("/breakdowns?limit=0&status=cut", "status"),
+      ("/carcasses/missing/breakdowns?x=1", "x"),
+    ]
+
+    for (path, field) in mistakes {
+      reply = shop.bo.get(path)
+      expect reply.status() == 400 and reply.text_at("field") == field
+    }
+  })
+}
+
+test "a route that shows one thing ignores its query" {
+  with_shop(shop => {
+    carcass_id = shop.buy()
+    id = cut_up(shop.bo, carcass_id, at_limit).text_at("id")
+    paths: List<Text> = ["/waste-limit", "/carcasses/{carcass_id}", "/breakdowns/{id}"]
+    for path in paths {
+      reply = shop.bo.get("{path}?x=1")
+      expect reply.status() == 200 and reply.body == shop.bo.get(path).body
+    }
+  })
+}
+
+test "a page has 50 entries unless it's given a limit, which is from 1 to 200" {
+  with_shop(shop => {
+    ids = List.filled_by(51, _ => shop.buy_with_limit("40"))
+
+    // The shop starts with three prices.
+    for n in 3..51 {
+      expect set_price(shop.mia, "cut-{n}", "cut", "1").status() == 200
+    }
+
+    for _ in 0..51 {
+      id = cut_up(shop.bo, ids[0], ribeye_and_waste("60", "40")).text_at("id")
+      expect strike_out(shop.mia, "/breakdowns/{id}").status() == 200
+    }
+
+    lists: List<(Text, Text)> = [
+      ("/carcasses?", "carcasses"),
+      ("/prices?", "prices"),
+      ("/breakdowns?", "breakdowns"),
+      ("/breakdowns?status=void&", "breakdowns"),
+      ("/carcasses/{ids[0]}/breakdowns?", "breakdowns"),
+    ]
+
+    for (path, list) in lists {
+      first = shop.bo.get(path)
+      second = shop.bo.get("{path}from={first.text_at("next")}")
+      expect first.int_at("{list}.size") == 50 and second.int_at("{list}.size") == 1
+      expect second.json_at("next") == "null"
+      for limit in [0, 201] {
+        reply = shop.bo.get("{path}limit={limit}")
+        expect reply.status() == 400 and reply.text_at("field") == "limit"
       }
     }
   })

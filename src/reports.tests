@@ -1,6 +1,6 @@
 import tasks
 import server/scenarios { anonymous, wait }
-import ./shop { at_limit, cut_up, over_limit, sign_off, strike_out, with_shop }
+import ./shop { at_limit, cut_up, over_limit, side_of_beef, sign_off, strike_out, with_shop }
 
 with scenarios
 
@@ -72,5 +72,18 @@ test "a report that races other people's changes shows the book at one moment" {
     }))
 
     expect Set.of(seen[0]).size == 4 and (seen[1] + seen[2]).all(body => seen[0].has(body))
+  })
+}
+
+test "groups are in the order of their keys' bytes" {
+  with_shop(shop => {
+    for supplier in ["b", "a-2", "a-10"] {
+      body = side_of_beef.replace("}", ",\"supplier\":\"{supplier}\"}")
+      expect shop.mia.post("/carcasses", body).status() == 201
+    }
+
+    report = shop.mia.get("/report?by=supplier")
+    expect List.filled_by(report.int_at("groups.size"), i => report.text_at("groups.{i}.key"))
+      == ["a-10", "a-2", "b"]
   })
 }

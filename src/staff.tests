@@ -1,5 +1,5 @@
 import server/scenarios { anonymous, kill, start }
-import ./shop { hire, set_price, signed_in, try_hire, try_log_in, with_server }
+import ./shop { hire, set_price, signed_in, try_hire, try_log_in, with_server, with_shop }
 
 with scenarios
 
@@ -127,5 +127,33 @@ test "a token ends with a new password, a reset or a logout" {
     again = signed_in("bo")
     expect again.post("/logout", "").status() == 204
     expect again.get("/staff").status() == 401
+  })
+}
+
+test "a manager's request is read before it's refused, and a butcher's isn't" {
+  with_shop(shop => {
+    weak = `{"name":"sam","role":"butcher","password":"x"}`
+    empty = shop.mia.post("/staff", `{}`)
+    expect empty.status() == 400 and empty.text_at("field") == "name"
+    whole = shop.mia.post("/staff", weak)
+    expect whole.status() == 403 and whole.text_at("message") == "only the owner can manage staff"
+
+    for body in [`{}`, weak] {
+      reply = shop.bo.post("/staff", body)
+      expect reply.status() == 403 and reply.text_at("message") == "this isn't allowed"
+    }
+  })
+}
+
+test "a repeat of adding someone says that it's already done, and adds nobody" {
+  with_server(() => {
+    olga = signed_in("olga")
+    retrying = olga.with_header("idempotency-key", "add-bea")
+    expect try_hire(retrying, "bea", "butcher").status() == 201
+    again = try_hire(retrying, "bea", "butcher")
+    expect again.status() == 409 and again.text_at("error") == "already_done"
+
+    staff = olga.get("/staff")
+    expect staff.int_at("staff.size") == 2 and staff.text_at("staff.1.name") == "bea"
   })
 }

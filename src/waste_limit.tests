@@ -125,3 +125,11 @@ test "a breakdown that races a change of limit is held to one of the two, for go
     expect shop.bo.get("/breakdowns/{booked.text_at("id")}").body == booked.body
   })
 }
+
+test "a manager is refused before the body is read" {
+  with_shop(shop => {
+    reply = shop.mia.put("/waste-limit", `{}`)
+    expect reply.status() == 403 and reply.text_at("error") == "forbidden"
+    expect reply.text_at("message") == "this isn't allowed"
+  })
+}
