@@ -9,6 +9,10 @@ pub Stamp is Json
 
 pub fn of(tx: Tx) -> Stamp { Stamp { by: tx.user_id, at: tx.now } }
 
+// Whether it has this change's caller and time. The rules check `of` with this, so it's written
+// apart.
+pub fn Stamp.is_made_in(self, tx: Tx) -> Bool { @by == tx.user_id and @at == tx.now }
+
 pub type Reason = Text
   where not unicode.trim(it).is_empty() and it.char_count() <= 1_000,
     "must be 1 to 1,000 characters"

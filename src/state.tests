@@ -1,10 +1,11 @@
 // These tests break each rule in `State.rules` on purpose. The routes never do, so nothing else
 // would notice if a rule were weakened or removed.
 import time { Date }
-import ./amounts { PricePerKg }
+import ./access { Role }
+import ./amounts { Cost, PricePerKg, Weight }
 import ./correction { Correction, Values }
 import ./costing { Piece }
-import ./stamp { Voiding }
+import ./stamp { Stamp, Voiding }
 
 const noon = Moment.from_seconds(1_800_014_400)
 
@@ -120,7 +121,7 @@ fn holding(entry: Breakdown) -> State {
   state
 }
 
-test "a new breakdown matches its carcass and the prices" {
+test "a new breakdown matches its carcass, the shop's limit and the prices" {
   expect broken_rule(stocked(), "bo", :butcher, state => state.breakdowns.put("b", wasteful()))
     is none
   bad = [
@@ -137,12 +138,12 @@ test "a new breakdown matches its carcass and the prices" {
 
   for entry in bad {
     expect broken_rule(stocked(), "bo", :butcher, state => state.breakdowns.put("b", entry))
-      == "a new breakdown matches its carcass and the prices"
+      == "a new breakdown matches its carcass, the shop's limit and the prices"
   }
 }
 
 test "a new breakdown is held to the shop's limit where that's the lower" {
-  rule = "a new breakdown matches its carcass and the prices"
+  rule = "a new breakdown matches its carcass, the shop's limit and the prices"
   held_to_20 = Breakdown { ..wasteful(), max_waste_percent: 20 }
   expect rule_against(stocked(), "bo", :butcher, held_to_20) == rule
 
@@ -254,7 +255,7 @@ test "only an uncut carcass is voided, and for good" {
   expect broken_rule(stocked(), "mia", :butcher, state => state.carcasses.put("c", struck))
     == "only a manager changes carcasses"
   expect rule_against(gone, "bo", :butcher, wasteful())
-    == "a new breakdown matches its carcass and the prices"
+    == "a new breakdown matches its carcass, the shop's limit and the prices"
 }
 
 fn fix(was: Values, stamp: Stamp = by("mia")) -> Correction {
