@@ -10,6 +10,7 @@ import ./amounts { WasteWeight, Weight }
 import ./breakdown { Breakdown, Status }
 import ./breakdown_view { BreakdownView }
 import ./carcass { Carcass }
+import ./carcasses
 import ./costing { Costing, Piece }
 import ./paging { PageSize, WantedPage }
 import ./product { Price, ProductCode }
@@ -96,7 +97,7 @@ fn new_entry(state: State, tx: Tx, carcass_id: Str, new: NewBreakdown) -> Breakd
       and result.costing.waste_kg == new.waste_kg
   }
 
-  carcass = state.uncut_carcass(carcass_id)
+  carcass = carcasses.find_uncut(state, carcass_id)
   Breakdown {
     carcass_id,
     costing: work_out_costs(state, carcass, new),

@@ -141,6 +141,24 @@ fn show(_: SignedIn<Text>, request: Request, id: Str) -> CarcassView {
   database.read(request, state => view(state, id, error.found(state.carcasses.get(id))))
 }
 
+// Returns a carcass that can still be cut or voided, or fails with the reason why it can't.
+pub fn find_uncut(state: State, id: Str) -> Carcass {
+  claim succeeds == state.is_uncut(id)
+  claim if succeeds { state.carcasses.row(id) == result }
+
+  carcass = error.found(state.carcasses.get(id))
+  check_not_void(carcass)
+  if state.breakdowns.count_by(it => it.standing, id) > 0 {
+    fail error.conflict("this carcass has a breakdown that isn't void", code: "already_cut")
+  }
+
+  carcass
+}
+
+fn check_not_void(carcass: Carcass) {
+  if carcass.voided is not none { fail error.conflict("this carcass is void", code: "void") }
+}
+
 data WantedCorrection is Json { reason: Reason, values: Flat<Values> }
 
 spec fn can_take(state: State, tx: Tx, id: Str, values: Values) -> Bool {
@@ -178,7 +196,7 @@ fn corrected(state: State, tx: Tx, id: Str, wanted: WantedCorrection) -> Carcass
     fail error.with_field(out_of_range, "bought_on")
   }
 
-  if earlier.voided is not none { fail error.conflict("this carcass is void", code: "void") }
+  check_not_void(earlier)
   was = correction.replaced(earlier, later)
   if was.is_empty() { return earlier }
 
@@ -210,7 +228,7 @@ fn correct(caller: Staff<Text>, request: Request, id: Str, wanted: WantedCorrect
 fn void(caller: Staff<Text>, request: Request, id: Str, why: VoidRequest) -> Response {
   database.write(request, caller, (state, tx) => {
     access.check_manager(tx)
-    var carcass = state.uncut_carcass(id)
+    var carcass = find_uncut(state, id)
     access.check_may_change_figures(tx, state.had_big_loss(id))
     carcass.voided = Voiding { stamp: stamp.of(tx), reason: why.reason }
     state.carcasses.put(id, carcass)
