@@ -1,7 +1,7 @@
 // Who may void a carcass, or change its weight or cost, after a breakdown that needed approval.
 import tasks
 import server/scenarios { Reply, kill, start }
-import ./shop {
+import ./scene_helpers {
   Shop, all_waste, amend, cut_up, ribeye_and_waste, set_limit, sign_off, signed_in, strike_out,
   with_shop,
 }

@@ -1,7 +1,7 @@
 import json
 import tasks
 import server/scenarios { wait }
-import ./shop {
+import ./scene_helpers {
   all_waste, at_limit, cut_up, over_limit, ribeye_and_waste, set_limit, set_price, sign_off,
   strike_out, with_shop,
 }
@@ -207,9 +207,9 @@ test "a mistake is voided and submitted again, and both stay in the book" {
     expect strike_out(shop.max, path).status() == 409
 
     expect set_price(shop.mia, "ribeye", "cut", "50").status() == 200
-    corrected = cut_up(shop.bo, carcass_id, over_limit)
-    expect corrected.text_at("status") == "open"
-    expect corrected.json_at("pieces.0.price_per_kg") == "50.00"
+    resubmitted = cut_up(shop.bo, carcass_id, over_limit)
+    expect resubmitted.text_at("status") == "open"
+    expect resubmitted.json_at("pieces.0.price_per_kg") == "50.00"
 
     kept = shop.bo.get(path)
     expect kept.text_at("voided.reason") == "The scale was off"
@@ -240,7 +240,7 @@ fn ids_in(reply: scenarios.Reply) -> List<Text> {
   List.filled_by(reply.int_at("breakdowns.size"), i => reply.text_at("breakdowns.{i}.id"))
 }
 
-test "a carcass that's all waste is written off, approved by another manager, and corrected" {
+test "a carcass that's all waste is written off, approved by another manager, and cut again" {
   with_shop(shop => {
     expect set_limit(shop.olga, "100").status() == 200
     carcass_id = shop.buy_with_limit("100")
@@ -267,9 +267,10 @@ test "a carcass that's all waste is written off, approved by another manager, an
     expect voided.text_at("status") == "void" and voided.json_at("written_off") == "500.00"
     weights =
       `{"pieces":[{"product":"ribeye","kg":50},{"product":"beef-trim","kg":20}],"waste_kg":30}`
-    corrected = cut_up(shop.bo, carcass_id, weights)
-    expect corrected.text_at("status") == "closed" and corrected.json_at("written_off") == "0.00"
-    expect [0, 1].map(i => corrected.json_at("pieces.{i}.cost")) == ["468.75", "31.25"]
+    resubmitted = cut_up(shop.bo, carcass_id, weights)
+    expect resubmitted.text_at("status") == "closed"
+      and resubmitted.json_at("written_off") == "0.00"
+    expect [0, 1].map(i => resubmitted.json_at("pieces.{i}.cost")) == ["468.75", "31.25"]
   })
 }
 

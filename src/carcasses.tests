@@ -1,7 +1,7 @@
 import json
 import tasks
 import server/scenarios { TestClient, anonymous, wait }
-import ./shop { amend, at_limit, cut_up, side_of_beef, strike_out, with_shop }
+import ./scene_helpers { amend, at_limit, cut_up, side_of_beef, strike_out, with_shop }
 
 with scenarios
 

@@ -1,6 +1,6 @@
 import tasks
 import server/scenarios { Reply, TestClient, anonymous, kill, start, wait }
-import ./shop {
+import ./scene_helpers {
   Shop, all_waste, amend, at_limit, cut_up, over_limit, set_price, strike_out, with_shop,
 }
 

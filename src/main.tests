@@ -3,8 +3,8 @@ import tasks
 import server/access_test { Customer }
 import server/request_search
 import server/scenarios { Reply, TestClient, anonymous, power_loss, start }
-import ./shop {
-  all_waste, amend, at_limit, cut_up, hire, over_limit, set_limit, set_price, side_of_beef,
+import ./scene_helpers {
+  Shop, all_waste, amend, at_limit, cut_up, hire, over_limit, set_limit, set_price, side_of_beef,
   sign_off, signed_in, strike_out, with_server, with_shop,
 }
 
@@ -49,8 +49,8 @@ test "whatever fails, what was acknowledged is kept, and a retry books nothing t
   })
 }
 
-fn write(staff: shop.Shop, i: Int, uncut: Str, waiting: Str) -> Reply {
-  mia = staff.mia.with_header("idempotency-key", "key-{i}")
+fn write(shop: Shop, i: Int, uncut: Str, waiting: Str) -> Reply {
+  mia = shop.mia.with_header("idempotency-key", "key-{i}")
   match i {
     0 => mia.post("/carcasses", side_of_beef)
     1 => cut_up(mia, uncut, at_limit)

@@ -3,9 +3,9 @@
 import json
 import server/scenarios { Reply, TestClient, kill, start }
 import ./amounts { Kg }
-import ./shop {
-  Shop, all_waste, amend, at_limit, cut_up, over_limit, set_limit, set_price, sign_off, strike_out,
-  with_shop,
+import ./scene_helpers {
+  Shop, all_waste, amend, at_limit, cut_up, over_limit, set_limit, set_price, side_of_beef,
+  sign_off, strike_out, with_shop,
 }
 
 with scenarios
@@ -39,9 +39,9 @@ table Purchase | supplier: Str | species: Str | bought_on: Str {
 }
 
 fn Purchase.body(self) -> Text {
-  if self is :plain { return shop.side_of_beef }
+  if self is :plain { return side_of_beef }
   fields = json.object().put("supplier", @supplier).put("species", @species)
-  shop.side_of_beef.replace("}", ",{fields.put("bought_on", @bought_on).finish()[1..]}")
+  side_of_beef.replace("}", ",{fields.put("bought_on", @bought_on).finish()[1..]}")
 }
 
 fn Purchase.date(self) -> Str {

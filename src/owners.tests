@@ -1,7 +1,7 @@
 // Runs generated quarrels between owners. Only whoever starts the server can add an owner, so the
 // one who was added last has to win each of them.
 import server/scenarios { Reply, TestClient, kill, start }
-import ./shop { signed_in, with_server }
+import ./scene_helpers { signed_in, with_server }
 
 with scenarios
 

@@ -1,5 +1,5 @@
 import server/scenarios { anonymous }
-import ./shop { hire, set_price, signed_in, with_server }
+import ./scene_helpers { hire, set_price, signed_in, with_server }
 
 with scenarios
 

@@ -1,6 +1,6 @@
 // What lists and reports do with a slip in their query.
 import server/scenarios { anonymous }
-import ./shop { at_limit, cut_up, ribeye_and_waste, set_price, strike_out, with_shop }
+import ./scene_helpers { at_limit, cut_up, ribeye_and_waste, set_price, strike_out, with_shop }
 
 with scenarios
 

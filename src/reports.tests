@@ -1,6 +1,8 @@
 import tasks
 import server/scenarios { anonymous, wait }
-import ./shop { at_limit, cut_up, over_limit, side_of_beef, sign_off, strike_out, with_shop }
+import ./scene_helpers {
+  at_limit, cut_up, over_limit, side_of_beef, sign_off, strike_out, with_shop,
+}
 
 with scenarios
 
@@ -49,8 +51,8 @@ test "a carcass with no purchase date counts on its day of entry, under no suppl
 
 test "a report that races other people's changes shows the book at one moment" {
   with_shop(shop => {
-    (corrected, waiting) = (shop.buy(), cut_up(shop.bo, shop.buy(), over_limit).text_at("id"))
-    wrong = cut_up(shop.bo, corrected, at_limit).text_at("id")
+    (carcass_id, waiting) = (shop.buy(), cut_up(shop.bo, shop.buy(), over_limit).text_at("id"))
+    wrong = cut_up(shop.bo, carcass_id, at_limit).text_at("id")
     path = "/report?by=butcher"
 
     // One task makes the changes in turn, and reads the book as it stands after each.
@@ -62,7 +64,7 @@ test "a report that races other people's changes shows the book at one moment" {
         reply = match step {
           0 => strike_out(shop.mia, "/breakdowns/{wrong}")
           1 => sign_off(shop.max, waiting)
-          else => cut_up(shop.bea, corrected, at_limit)
+          else => cut_up(shop.bea, carcass_id, at_limit)
         }
 
         expect reply.status() is 200 | 201

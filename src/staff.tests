@@ -1,5 +1,5 @@
 import server/scenarios { anonymous, kill, start }
-import ./shop { hire, set_price, signed_in, try_hire, try_log_in, with_server, with_shop }
+import ./scene_helpers { hire, set_price, signed_in, try_hire, try_log_in, with_server, with_shop }
 
 with scenarios
 

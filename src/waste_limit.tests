@@ -1,7 +1,9 @@
 import json
 import tasks
 import server/scenarios { anonymous, kill, start, wait }
-import ./shop { cut_up, ribeye_and_waste, set_limit, sign_off, signed_in, strike_out, with_shop }
+import ./scene_helpers {
+  cut_up, ribeye_and_waste, set_limit, sign_off, signed_in, strike_out, with_shop,
+}
 
 with scenarios
 
@@ -92,7 +94,7 @@ test "the lower limit decides, and a later change alters no breakdown" {
   })
 }
 
-test "the shop's limit is taken at submission, even for a correction" {
+test "the shop's limit is taken at submission, even in place of a void breakdown" {
   with_shop(shop => {
     carcass_id = shop.buy_with_limit("50", kg: "152.4")
     expect set_limit(shop.olga, "33.33").status() == 200

@@ -1,7 +1,7 @@
 // The owner's worked example of a month's buying, whose figures were added up by hand.
 import json
 import server/scenarios { Reply, TestClient, kill, start }
-import ./shop { Shop, cut_up, set_limit, set_price, sign_off, strike_out, with_shop }
+import ./scene_helpers { Shop, cut_up, set_limit, set_price, sign_off, strike_out, with_shop }
 
 with scenarios
 
@@ -183,7 +183,7 @@ test "a carcass is under the butcher whose breakdown is open, and not one whose 
   })
 }
 
-test "a correction alters a report, and a price, a limit or a restart doesn't" {
+test "voiding and submitting again alter a report, and a price, a limit or a restart doesn't" {
   with_march((shop, cut) => {
     expect sign_off(shop.mia, cut.c.text_at("id")).status() == 200
     path = "/report?{in_march}"
@@ -203,14 +203,14 @@ test "a correction alters a report, and a price, a limit or a restart doesn't" {
     expect closed(voided, "yield_percent") == "65.20"
 
     expect cut_up(shop.bea, cut.a.text_at("carcass_id"), weights_of_a).status() == 201
-    corrected = shop.mia.get(path)
-    expect parts(corrected) == parts(before)
-    expect closed(corrected, "cuts_kg trim_kg sale_value") == "150.010 32.390 4862.27"
-    expect rows(corrected, "products", "product kg cost")
+    resubmitted = shop.mia.get(path)
+    expect parts(resubmitted) == parts(before)
+    expect closed(resubmitted, "cuts_kg trim_kg sale_value") == "150.010 32.390 4862.27"
+    expect rows(resubmitted, "products", "product kg cost")
       == ["beef-trim 52.390 93.06", "ribeye 130.010 1588.04"]
 
     expect shop.mia.delete("/prices/ribeye").status() == 204
-    expect shop.mia.get(path).body == corrected.body
+    expect shop.mia.get(path).body == resubmitted.body
   })
 }
 
