@@ -2,8 +2,8 @@
 import tasks
 import server/scenarios { Reply, kill, start }
 import ./scene_helpers {
-  Shop, all_waste, amend, cut_up, ribeye_and_waste, set_limit, sign_off, signed_in, strike_out,
-  with_shop,
+  Shop, all_waste, amend, any_waste, cut_up, ribeye_and_waste, set_limit, sign_off, signed_in,
+  strike_out, with_shop,
 }
 
 with scenarios
@@ -12,7 +12,7 @@ with scenarios
 fn with_carcass(scene: fn(Shop, Text)) {
   with_shop(shop => {
     expect set_limit(shop.olga, "40").status() == 200
-    scene(shop, shop.buy_with_limit("100"))
+    scene(shop, shop.buy(any_waste))
   })
 }
 
@@ -107,7 +107,7 @@ test "a manager corrects and voids a carcass that never needed approval, even un
 
     // Another carcass's loss makes no difference.
     expect shop.cut_and_void(shop.buy(), "30", "70") == "open"
-    for carcass_id in [id, shop.buy_with_limit("100")] {
+    for carcass_id in [id, shop.buy(any_waste)] {
       expect amend(shop.mia, carcass_id, `"kg":99,"cost":510.00`).status() == 200
       expect strike_out(shop.mia, "/carcasses/{carcass_id}").status() == 200
     }

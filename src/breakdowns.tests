@@ -2,8 +2,8 @@ import json
 import tasks
 import server/scenarios { wait }
 import ./scene_helpers {
-  all_waste, at_limit, cut_up, over_limit, ribeye_and_waste, set_limit, set_price, sign_off,
-  strike_out, with_shop,
+  all_waste, any_waste, at_limit, cut_up, over_limit, ribeye_and_trim, ribeye_and_waste, set_limit,
+  set_price, sign_off, strike_out, with_shop,
 }
 
 with scenarios
@@ -243,7 +243,7 @@ fn ids_in(reply: scenarios.Reply) -> List<Text> {
 test "a carcass that's all waste is written off, approved by another manager, and cut again" {
   with_shop(shop => {
     expect set_limit(shop.olga, "100").status() == 200
-    carcass_id = shop.buy_with_limit("100")
+    carcass_id = shop.buy(any_waste)
     short = cut_up(shop.mia, carcass_id, all_waste.replace("100", "99.999"))
     expect short.status() == 422 and short.text_at("error") == "weights_differ"
 
@@ -265,9 +265,7 @@ test "a carcass that's all waste is written off, approved by another manager, an
 
     voided = strike_out(shop.max, path)
     expect voided.text_at("status") == "void" and voided.json_at("written_off") == "500.00"
-    weights =
-      `{"pieces":[{"product":"ribeye","kg":50},{"product":"beef-trim","kg":20}],"waste_kg":30}`
-    resubmitted = cut_up(shop.bo, carcass_id, weights)
+    resubmitted = cut_up(shop.bo, carcass_id, ribeye_and_trim)
     expect resubmitted.text_at("status") == "closed"
       and resubmitted.json_at("written_off") == "0.00"
     expect [0, 1].map(i => resubmitted.json_at("pieces.{i}.cost")) == ["468.75", "31.25"]
@@ -276,8 +274,8 @@ test "a carcass that's all waste is written off, approved by another manager, an
 
 test "a write-off waits for approval even if the carcass cost nothing" {
   with_shop(shop => {
-    gift = `{"label":"A gift","kg":100,"cost":0,"max_waste_percent":100}`
-    reply = cut_up(shop.bo, shop.mia.post("/carcasses", gift).text_at("id"), all_waste)
+    gift = shop.buy(`"cost":0,"max_waste_percent":100`)
+    reply = cut_up(shop.bo, gift, all_waste)
     expect reply.text_at("status") == "open" and reply.json_at("written_off") == "0.00"
   })
 }
@@ -323,7 +321,8 @@ test "a breakdown with a piece too many is refused" {
 
 test "an approval stands after its manager is demoted and disabled" {
   with_shop(shop => {
-    id = cut_up(shop.bo, shop.buy_with_limit("40"), ribeye_and_waste("30", "70")).text_at("id")
+    id = cut_up(shop.bo, shop.buy(`"max_waste_percent":40`), ribeye_and_waste("30", "70"))
+      .text_at("id")
     expect sign_off(shop.max, id).status() == 200
     max_id = shop.id_of("max")
     expect shop.olga.patch("/staff/{max_id}", `{"role":"butcher","disabled":true}`).status() == 200

@@ -1,14 +1,14 @@
 import json
 import tasks
 import server/scenarios { TestClient, anonymous, wait }
-import ./scene_helpers { amend, at_limit, cut_up, side_of_beef, strike_out, with_shop }
+import ./scene_helpers { amend, at_limit, cut_up, strike_out, try_buy, with_shop }
 
 with scenarios
 
 test "a manager enters a carcass, and all staff see it" {
   with_shop(shop => {
-    expect shop.bo.post("/carcasses", side_of_beef).status() == 403
-    entered = shop.mia.post("/carcasses", side_of_beef)
+    expect try_buy(shop.bo).status() == 403
+    entered = try_buy(shop.mia)
     expect entered.status() == 201
     expect entered.contains(`"kg":100.000,"cost":500.00,"max_waste_percent":30.00`)
     expect entered.json_at("corrections") == "[]"
@@ -51,33 +51,28 @@ test "a list with a bad filter or an unknown name is refused" {
 test "a carcass with a bad field is refused" {
   with_shop(shop => {
     mistakes = [
-      ("label", "Beef side", " "),
-      ("kg", "100", "0"),
-      ("kg", "100", "100.0001"),
-      ("kg", "100", "10000.001"),
-      ("cost", "500", "-0.01"),
-      ("cost", "500", "500.005"),
-      ("max_waste_percent", "30", "100.01"),
+      ("label", `" "`),
+      ("kg", "0"),
+      ("kg", "100.0001"),
+      ("kg", "10000.001"),
+      ("cost", "-0.01"),
+      ("cost", "500.005"),
+      ("max_waste_percent", "100.01"),
     ]
 
-    for (field, good, bad) in mistakes {
-      reply = shop.mia.post("/carcasses", side_of_beef.replace(good, bad))
+    for (field, bad) in mistakes {
+      reply = try_buy(shop.mia, "\"{field}\":{bad}")
       expect reply.status() == 400 and reply.text_at("field") == field
     }
   })
-}
-
-fn with_field(name: Str, value: Str) -> Text {
-  side_of_beef.replace("}", ",\"{name}\":\"{value}\"}")
 }
 
 // A scene starts on 2027-03-01, just after 09:00 UTC.
 test "a carcass shows its supplier, species and purchase date, or else null and the day of entry" {
   with_shop(shop => {
     bought = `"supplier":"hill","species":"beef","bought_on":"2026-03-01"`
-    full = shop.mia.post("/carcasses", side_of_beef.replace("}", ",{bought}}"))
-    nulls = side_of_beef.replace("}", `,"supplier":null,"species":null,"bought_on":null}`)
-    plain = [shop.buy(), shop.mia.post("/carcasses", nulls).text_at("id")]
+    full = try_buy(shop.mia, bought)
+    plain = [shop.buy(), shop.buy(`"supplier":null,"species":null,"bought_on":null`)]
 
     wait(48h)
     expect full.contains(bought)
@@ -103,7 +98,7 @@ test "a bad supplier, species or purchase date is refused, and nothing is saved"
     ]
 
     for (field, bad) in mistakes {
-      reply = shop.mia.post("/carcasses", with_field(field, bad))
+      reply = try_buy(shop.mia, "\"{field}\":\"{bad}\"")
       expect reply.status() == 400 and reply.text_at("field") == field
     }
 
@@ -114,13 +109,13 @@ test "a bad supplier, species or purchase date is refused, and nothing is saved"
 test "a purchase date may be from 2000 through tomorrow, which begins at midnight UTC" {
   with_shop(shop => {
     for date in ["2000-01-01", "2027-03-02"] {
-      expect shop.mia.post("/carcasses", with_field("bought_on", date)).text_at("bought_on") == date
+      expect try_buy(shop.mia, "\"bought_on\":\"{date}\"").text_at("bought_on") == date
     }
 
     wait(14h + 55m)
-    expect shop.mia.post("/carcasses", with_field("bought_on", "2027-03-03")).status() == 400
+    expect try_buy(shop.mia, `"bought_on":"2027-03-03"`).status() == 400
     wait(5m)
-    expect shop.mia.post("/carcasses", with_field("bought_on", "2027-03-03")).status() == 201
+    expect try_buy(shop.mia, `"bought_on":"2027-03-03"`).status() == 201
   })
 }
 
@@ -139,14 +134,13 @@ fn pages(reader: TestClient, query: Str) -> List<Text> {
 
 test "the carcasses that have no supplier, or no species, are listed by themselves" {
   with_shop(shop => {
-    bodies: List<Text> = [
-      with_field("species", "beef").replace("Beef side", "F"),
-      with_field("supplier", "null").replace("Beef side", "G"),
-      side_of_beef.replace("Beef side", "H"),
-      side_of_beef.replace("Beef side", "J"),
+    ids = [
+      shop.buy(`"label":"F","species":"beef"`),
+      shop.buy(`"label":"G","supplier":"null"`),
+      shop.buy(`"label":"H"`),
+      shop.buy(`"label":"J"`),
     ]
 
-    ids = bodies.map(body => shop.mia.post("/carcasses", body).text_at("id"))
     expect strike_out(shop.mia, "/carcasses/{ids[3]}").status() == 200
 
     expect pages(shop.bo, "without=supplier") == ["JHF"]
@@ -192,7 +186,7 @@ test "when a carcass is cut and voided at once, only one of them happens" {
 
 test "the refusal of a purchase date gives its range, at entry and in a correction" {
   with_shop(shop => {
-    entered = shop.mia.post("/carcasses", with_field("bought_on", "1999-12-31"))
+    entered = try_buy(shop.mia, `"bought_on":"1999-12-31"`)
     expect entered.status() == 400
     expect entered.text_at("message")
       == "bought_on: must be from 2000-01-01 through tomorrow in UTC"
@@ -206,7 +200,7 @@ test "the refusal of a purchase date gives its range, at entry and in a correcti
 
 test "a label or a reason that's a character too long is refused" {
   with_shop(shop => {
-    long_label = shop.mia.post("/carcasses", side_of_beef.replace("Beef side", "a".repeat(201)))
+    long_label = try_buy(shop.mia, "\"label\":\"{"a".repeat(201)}\"")
     expect long_label.status() == 400 and long_label.text_at("field") == "label"
 
     (path, why) =

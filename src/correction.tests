@@ -1,7 +1,7 @@
 import tasks
 import server/scenarios { Reply, TestClient, anonymous, kill, start, wait }
 import ./scene_helpers {
-  Shop, all_waste, amend, at_limit, cut_up, over_limit, set_price, strike_out, with_shop,
+  all_waste, amend, at_limit, cut_up, over_limit, ribeye_and_trim, set_price, strike_out, with_shop,
 }
 
 with scenarios
@@ -11,22 +11,16 @@ fn shown(reply: Reply, prefix: Str, names: Str) -> Text {
   names.words().map(name => reply.json_at("{prefix}{name}")).join(" ")
 }
 
-fn Shop.enter(self, fields: Str) -> Reply {
-  @mia.post("/carcasses", "\{{fields},\"max_waste_percent\":40}")
-}
-
-const carcass_a = `"label":"Beef side","supplier":"hil","species":"beef","bought_on":"2026-04-01","kg":100,"cost":500`
-
-const weights_of_a =
-  `{"pieces":[{"product":"ribeye","kg":50},{"product":"beef-trim","kg":20}],"waste_kg":30}`
+const carcass_a =
+  `"supplier":"hil","species":"beef","bought_on":"2026-04-01","max_waste_percent":40`
 
 const invoice_for_a = `{"supplier":"hill","bought_on":"2026-03-31","reason":"as on the invoice"}`
 
 // A scene starts on 2027-03-01, just after 09:00 UTC.
 test "a correction shows what it replaced, and reaches lists and reports but not a breakdown" {
   with_shop(shop => {
-    id = shop.enter(carcass_a).text_at("id")
-    cut = cut_up(shop.bo, id, weights_of_a)
+    id = shop.buy(carcass_a)
+    cut = cut_up(shop.bo, id, ribeye_and_trim)
     expect set_price(shop.mia, "ribeye", "cut", "40").status() == 200
     before = shop.bo.get("/carcasses/{id}")
     expect before.json_at("corrections") == "[]"
@@ -59,7 +53,7 @@ test "a correction shows what it replaced, and reaches lists and reports but not
 test "a later breakdown uses the corrected weight and cost" {
   with_shop(shop => {
     expect set_price(shop.mia, "ribeye", "cut", "40").status() == 200
-    id = shop.enter(`"label":"B","kg":125.4,"cost":1118.10`).text_at("id")
+    id = shop.buy(`"label":"B","kg":125.4,"cost":1118.10,"max_waste_percent":40`)
     values = `"kg":152.4,"cost":1181.10,"supplier":"dale","bought_on":"2026-03-15"`
     fixed = shop.olga.patch("/carcasses/{id}", "\{{values},\"reason\":\"digits swapped\"}")
     expect fixed.text_at("corrections.0.by") == shop.id_of("olga")
@@ -79,9 +73,9 @@ test "a later breakdown uses the corrected weight and cost" {
 
 test "each correction that changes a value is added to the earlier ones, and outlasts a restart" {
   with_shop(shop => {
-    (id, newer) = (shop.enter(carcass_a).text_at("id"), shop.buy())
+    (id, newer) = (shop.buy(carcass_a), shop.buy())
     path = "/carcasses/{id}"
-    expect cut_up(shop.bo, id, weights_of_a).status() == 201
+    expect cut_up(shop.bo, id, ribeye_and_trim).status() == 201
     first = shop.mia.patch(path, invoice_for_a).json_at("corrections.0")
 
     body =

@@ -4,8 +4,8 @@ import server/access_test { Customer }
 import server/request_search
 import server/scenarios { Reply, TestClient, anonymous, power_loss, start }
 import ./scene_helpers {
-  Shop, all_waste, amend, at_limit, cut_up, hire, over_limit, set_limit, set_price, side_of_beef,
-  sign_off, signed_in, strike_out, with_server, with_shop,
+  Shop, all_waste, amend, at_limit, cut_up, hire, over_limit, set_limit, set_price, sign_off,
+  signed_in, strike_out, try_buy, with_server, with_shop,
 }
 
 with scenarios
@@ -52,7 +52,7 @@ test "whatever fails, what was acknowledged is kept, and a retry books nothing t
 fn write(shop: Shop, i: Int, uncut: Str, waiting: Str) -> Reply {
   mia = shop.mia.with_header("idempotency-key", "key-{i}")
   match i {
-    0 => mia.post("/carcasses", side_of_beef)
+    0 => try_buy(mia)
     1 => cut_up(mia, uncut, at_limit)
     else => sign_off(mia, waiting)
   }
@@ -72,10 +72,7 @@ fn set_up_crew(name: Str) -> Customer {
     _ = set_price(manager, product, "cut", "9")
   }
 
-  carcasses = List.filled_by(6, _ => {
-    manager.post("/carcasses", side_of_beef.replace("Beef", name)).text_at("id")
-  })
-
+  carcasses = List.filled_by(6, _ => try_buy(manager, "\"label\":\"{name} side\"").text_at("id"))
   breakdowns = carcasses[..3].map(id => cut_up(butcher, id, over_limit).text_at("id"))
   _ = sign_off(manager, breakdowns[0])
   _ = strike_out(manager, "/breakdowns/{breakdowns[1]}")

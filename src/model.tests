@@ -4,8 +4,8 @@ import json
 import server/scenarios { Reply, TestClient, kill, start }
 import ./amounts { Kg }
 import ./scene_helpers {
-  Shop, all_waste, amend, at_limit, cut_up, over_limit, set_limit, set_price, side_of_beef,
-  sign_off, strike_out, with_shop,
+  all_waste, amend, at_limit, cut_up, over_limit, set_limit, set_price, sign_off, strike_out,
+  try_buy, with_shop,
 }
 
 with scenarios
@@ -38,10 +38,9 @@ table Purchase | supplier: Str | species: Str | bought_on: Str {
   dale_beef    | "dale"        | "beef"       | "2027-03-02"
 }
 
-fn Purchase.body(self) -> Text {
-  if self is :plain { return side_of_beef }
-  fields = json.object().put("supplier", @supplier).put("species", @species)
-  side_of_beef.replace("}", ",{fields.put("bought_on", @bought_on).finish()[1..]}")
+fn Purchase.fields(self) -> Text {
+  if self is :plain { return "" }
+  "\"supplier\":\"{@supplier}\",\"species\":\"{@species}\",\"bought_on\":\"{@bought_on}\""
 }
 
 fn Purchase.date(self) -> Str {
@@ -156,7 +155,7 @@ fn Book.act(edit self, who: Person, client: TestClient, action: Action) {
       @ribeye_per_kg = per_kg
     }
     :buy(purchase) => {
-      reply = client.post("/carcasses", purchase.body())
+      reply = try_buy(client, purchase.fields())
       if is_done(reply, is_manager) {
         @carcasses.insert(0, Bought { id: reply.text_at("id"), purchase })
       }

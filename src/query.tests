@@ -104,7 +104,7 @@ test "a route that shows one thing ignores its query" {
 
 test "a page has 50 entries unless it's given a limit, which is from 1 to 200" {
   with_shop(shop => {
-    ids = List.filled_by(51, _ => shop.buy_with_limit("40"))
+    ids = List.filled_by(51, _ => shop.buy(`"max_waste_percent":40`))
 
     // The shop starts with three prices.
     for n in 3..51 {

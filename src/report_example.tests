@@ -1,7 +1,9 @@
 // The owner's worked example of a month's buying, whose figures were added up by hand.
 import json
 import server/scenarios { Reply, TestClient, kill, start }
-import ./scene_helpers { Shop, cut_up, set_limit, set_price, sign_off, strike_out, with_shop }
+import ./scene_helpers {
+  Shop, cut_up, ribeye_and_trim, set_limit, set_price, sign_off, strike_out, with_shop,
+}
 
 with scenarios
 
@@ -16,9 +18,6 @@ const purchases: List<Text> = [
   `"label":"F","supplier":"dale","species":"beef","bought_on":"2026-04-01","kg":100,"cost":500`,
 ]
 
-const weights_of_a =
-  `{"pieces":[{"product":"ribeye","kg":50},{"product":"beef-trim","kg":20}],"waste_kg":30}`
-
 const weights_of_b = """
   \{"pieces":[\{"product":"ribeye","kg":40.005},\{"product":"ribeye","kg":40.005},
   \{"product":"beef-trim","kg":32.39}],"waste_kg":40}
@@ -30,12 +29,9 @@ data Cut { a: Reply, b: Reply, c: Reply }
 // A and B are closed, C's write-off is open, D and F are uncut, and E is void.
 fn with_march(scene: fn(Shop, Cut)) {
   with_shop(shop => {
-    ids = purchases.map(fields => {
-      shop.mia.post("/carcasses", "\{{fields},\"max_waste_percent\":40}").text_at("id")
-    })
-
+    ids = purchases.map(fields => shop.buy("{fields},\"max_waste_percent\":40"))
     expect strike_out(shop.mia, "/carcasses/{ids[4]}").status() == 200
-    a = cut_up(shop.bo, ids[0], weights_of_a)
+    a = cut_up(shop.bo, ids[0], ribeye_and_trim)
     expect set_price(shop.mia, "ribeye", "cut", "32.50").status() == 200
     b = cut_up(shop.bea, ids[1], weights_of_b)
     scene(shop, Cut { a, b, c: cut_up(shop.bo, ids[2], `{"pieces":[],"waste_kg":20}`) })
@@ -202,7 +198,7 @@ test "voiding and submitting again alter a report, and a price, a limit or a res
       == ["4 352.400 2141.10", "2 180.000 800.00", "0 0.000 0.00", "2 172.400 1341.10"]
     expect closed(voided, "yield_percent") == "65.20"
 
-    expect cut_up(shop.bea, cut.a.text_at("carcass_id"), weights_of_a).status() == 201
+    expect cut_up(shop.bea, cut.a.text_at("carcass_id"), ribeye_and_trim).status() == 201
     resubmitted = shop.mia.get(path)
     expect parts(resubmitted) == parts(before)
     expect closed(resubmitted, "cuts_kg trim_kg sale_value") == "150.010 32.390 4862.27"

@@ -1,8 +1,6 @@
 import tasks
 import server/scenarios { anonymous, wait }
-import ./scene_helpers {
-  at_limit, cut_up, over_limit, side_of_beef, sign_off, strike_out, with_shop,
-}
+import ./scene_helpers { at_limit, cut_up, over_limit, sign_off, strike_out, try_buy, with_shop }
 
 with scenarios
 
@@ -80,8 +78,7 @@ test "a report that races other people's changes shows the book at one moment" {
 test "groups are in the order of their keys' bytes" {
   with_shop(shop => {
     for supplier in ["b", "a-2", "a-10"] {
-      body = side_of_beef.replace("}", ",\"supplier\":\"{supplier}\"}")
-      expect shop.mia.post("/carcasses", body).status() == 201
+      expect try_buy(shop.mia, "\"supplier\":\"{supplier}\"").status() == 201
     }
 
     report = shop.mia.get("/report?by=supplier")

@@ -34,8 +34,17 @@ pub fn hire(owner: TestClient, name: Str, role: Str) -> (TestClient, Text) {
   (signed_in(name), id)
 }
 
-// 100 kg for 500.00, of which 30% may be waste.
-pub const side_of_beef = `{"label":"Beef side","kg":100,"cost":500,"max_waste_percent":30}`
+// Enters a side of beef: 100 kg for 500.00, of which 30% may be waste. `fields` are JSON members
+// that replace those or add to them, such as `"kg":90,"supplier":"hill"`.
+pub fn try_buy(manager: TestClient, fields: Str = "") -> Reply {
+  usual: List<Text> = [`"label":"Beef side"`, `"kg":100`, `"cost":500`, `"max_waste_percent":30`]
+  var members = usual.filter(member => not fields.contains(member.cut(':').0))
+  if fields != "" { members.push(fields) }
+  manager.post("/carcasses", "\{{members.join(",")}}")
+}
+
+// The field that leaves a carcass to the shop's limit alone.
+pub const any_waste = `"max_waste_percent":100`
 
 // Olga is the owner, Mia and Max are managers, and Bo and Bea are butchers.
 pub data Shop {
@@ -72,14 +81,8 @@ pub fn Shop.id_of(self, name: Str) -> Text {
   panic("they work in the shop")
 }
 
-// Returns the id of a new `side_of_beef`.
-pub fn Shop.buy(self) -> Text { @mia.post("/carcasses", side_of_beef).text_at("id") }
-
-// Returns the id of a new carcass that cost 500.00, and has this waste limit.
-pub fn Shop.buy_with_limit(self, percent: Str, kg: Str = "100") -> Text {
-  body = "\{\"label\":\"Beef\",\"kg\":{kg},\"cost\":500,\"max_waste_percent\":{percent}}"
-  @mia.post("/carcasses", body).text_at("id")
-}
+// Has Mia enter one as `try_buy` does, and returns its id.
+pub fn Shop.buy(self, fields: Str = "") -> Text { try_buy(@mia, fields).text_at("id") }
 
 pub fn ribeye_and_waste(ribeye_kg: Str, waste_kg: Str) -> Text {
   "\{\"pieces\":[\{\"product\":\"ribeye\",\"kg\":{ribeye_kg}}],\"waste_kg\":{waste_kg}}"
@@ -91,11 +94,15 @@ fn weights(chuck_kg: Str, waste_kg: Str) -> Text {
   "\{\"pieces\":{pieces.replace("CHUCK", chuck_kg)},\"waste_kg\":{waste_kg}}"
 }
 
-// Two ways to cut a `side_of_beef`: with all the waste that's accepted, and with a gram more.
+// Two ways to cut a side of beef: with all the waste that's accepted, and with a gram more.
 pub const at_limit = weights("40", "30")
 pub const over_limit = weights("39.999", "30.001")
 
-// A `side_of_beef` that has spoiled.
+// The way that README.md cuts one, whose pieces cost 468.75 and 31.25.
+pub const ribeye_and_trim =
+  `{"pieces":[{"product":"ribeye","kg":50},{"product":"beef-trim","kg":20}],"waste_kg":30}`
+
+// A side of beef that has spoiled.
 pub const all_waste = `{"pieces":[],"waste_kg":100}`
 
 pub fn cut_up(butcher: TestClient, carcass_id: Str, body: Str) -> Reply {

@@ -2,7 +2,7 @@ import json
 import tasks
 import server/scenarios { anonymous, kill, start, wait }
 import ./scene_helpers {
-  cut_up, ribeye_and_waste, set_limit, sign_off, signed_in, strike_out, with_shop,
+  any_waste, cut_up, ribeye_and_waste, set_limit, sign_off, signed_in, strike_out, with_shop,
 }
 
 with scenarios
@@ -59,7 +59,7 @@ test "`set` names the last owner to set it and when, even if the limit is the sa
 test "a manager who enters a carcass with a higher limit is still held to the shop's" {
   with_shop(shop => {
     expect set_limit(shop.olga, "40").status() == 200
-    carcass_id = shop.buy_with_limit("100")
+    carcass_id = shop.buy(any_waste)
     reply = cut_up(shop.mia, carcass_id, ribeye_and_waste("1", "99"))
     expect reply.text_at("status") == "open" and reply.json_at("max_waste_kg") == "40.000"
     expect reply.json_at("pieces.0.cost") == "500.00" and reply.json_at("written_off") == "0.00"
@@ -76,9 +76,9 @@ test "the lower limit decides, and a later change alters no breakdown" {
     with_trim =
       `{"pieces":[{"product":"ribeye","kg":50},{"product":"beef-trim","kg":15}],"waste_kg":35}`
     booked = [
-      cut_up(shop.bo, shop.buy_with_limit("100"), ribeye_and_waste("60", "40")),
-      cut_up(shop.bo, shop.buy_with_limit("100"), ribeye_and_waste("59.999", "40.001")),
-      cut_up(shop.bo, shop.buy_with_limit("30"), with_trim),
+      cut_up(shop.bo, shop.buy(any_waste), ribeye_and_waste("60", "40")),
+      cut_up(shop.bo, shop.buy(any_waste), ribeye_and_waste("59.999", "40.001")),
+      cut_up(shop.bo, shop.buy(`"max_waste_percent":30`), with_trim),
     ]
 
     expect booked.map(reply => reply.text_at("status")) == ["closed", "open", "open"]
@@ -96,7 +96,7 @@ test "the lower limit decides, and a later change alters no breakdown" {
 
 test "the shop's limit is taken at submission, even in place of a void breakdown" {
   with_shop(shop => {
-    carcass_id = shop.buy_with_limit("50", kg: "152.4")
+    carcass_id = shop.buy(`"kg":152.4,"max_waste_percent":50`)
     expect set_limit(shop.olga, "33.33").status() == 200
     weights = ribeye_and_waste("101.605", "50.795")
     first = cut_up(shop.bo, carcass_id, weights)
@@ -111,7 +111,7 @@ test "the shop's limit is taken at submission, even in place of a void breakdown
 
 test "a breakdown that races a change of limit is held to one of the two, for good" {
   with_shop(shop => {
-    id = shop.buy_with_limit("100")
+    id = shop.buy(any_waste)
     replies = simulate(only: [], () => tasks.map_index(2, i => {
       if i == 0 {
         cut_up(shop.mia, id, ribeye_and_waste("1", "99"))
