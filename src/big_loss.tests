@@ -1,6 +1,7 @@
 // Who may void a carcass, or change its weight or cost, after a breakdown that needed approval.
 import tasks
 import server/scenarios { Reply, kill, start }
+import ./reply_helpers { expect_refused }
 import ./scene_helpers {
   Shop, all_waste, amend, any_waste, cut_up, ribeye_and_waste, set_limit, sign_off, signed_in,
   strike_out, with_shop,
@@ -21,10 +22,6 @@ fn Shop.cut_and_void(self, id: Str, ribeye_kg: Str, waste_kg: Str) -> Text {
   cut = cut_up(@bo, id, ribeye_and_waste(ribeye_kg, waste_kg))
   expect strike_out(@mia, "/breakdowns/{cut.text_at("id")}").status() == 200
   cut.text_at("status")
-}
-
-fn expect_refused(reply: Reply, status: Int, code: Str) {
-  expect reply.status() == status and reply.text_at("error") == code
 }
 
 fn expect_owner_only(reply: Reply) {

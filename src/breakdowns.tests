@@ -1,6 +1,7 @@
 import json
 import tasks
 import server/scenarios { wait }
+import ./reply_helpers { expect_bad_field, expect_refused, rows }
 import ./scene_helpers {
   all_waste, any_waste, at_limit, cut_up, over_limit, ribeye_and_trim, ribeye_and_waste, set_limit,
   set_price, sign_off, strike_out, with_shop,
@@ -63,8 +64,9 @@ test "a breakdown that can't be costed is refused with the reason, and can be se
     id = shop.buy()
     expect cut_up(shop.bo, id, at_limit.replace("40", "39.999")).text_at("message")
       == "the pieces and waste weigh 99.999 kg, but the carcass weighs 100.000 kg"
-    expect cut_up(shop.bo, id, at_limit.replace("chuck", "shin")).text_at("field")
-      == "pieces[1].product"
+    unpriced = cut_up(shop.bo, id, at_limit.replace("chuck", "shin"))
+    expect_refused(unpriced, 422, "no_price")
+    expect unpriced.text_at("field") == "pieces[1].product"
     expect cut_up(shop.bo, id, `{"pieces":[{"product":"chuck","kg":101}],"waste_kg":-1}`).status()
       == 400
     expect cut_up(shop.bo, "missing", at_limit).status() == 404
@@ -117,7 +119,7 @@ test "nobody approves their own, whether they're a manager, the owner or newly p
 
     for i, author in authors {
       id = submitted[i].text_at("id")
-      expect sign_off(author, id).text_at("error") == "own_breakdown"
+      expect_refused(sign_off(author, id), 403, "own_breakdown")
       expect author.get("/breakdowns/{id}").text_at("status") == "open"
       expect sign_off(shop.max, id).status() == 200
     }
@@ -220,7 +222,7 @@ test "a mistake is voided and submitted again, and both stay in the book" {
 test "an open breakdown is turned down only by another manager, and then can't be approved" {
   with_shop(shop => {
     id = cut_up(shop.mia, shop.buy(), over_limit).text_at("id")
-    expect strike_out(shop.mia, "/breakdowns/{id}").text_at("error") == "own_breakdown"
+    expect_refused(strike_out(shop.mia, "/breakdowns/{id}"), 403, "own_breakdown")
     expect strike_out(shop.max, "/breakdowns/{id}").status() == 200
     expect sign_off(shop.max, id).text_at("message") == "this breakdown is void"
   })
@@ -236,16 +238,12 @@ test "a manager can void their own closed breakdown, and its approval doesn't ca
   })
 }
 
-fn ids_in(reply: scenarios.Reply) -> List<Text> {
-  List.filled_by(reply.int_at("breakdowns.size"), i => reply.text_at("breakdowns.{i}.id"))
-}
-
 test "a carcass that's all waste is written off, approved by another manager, and cut again" {
   with_shop(shop => {
     expect set_limit(shop.olga, "100").status() == 200
     carcass_id = shop.buy(any_waste)
     short = cut_up(shop.mia, carcass_id, all_waste.replace("100", "99.999"))
-    expect short.status() == 422 and short.text_at("error") == "weights_differ"
+    expect_refused(short, 422, "weights_differ")
 
     reply = cut_up(shop.mia, carcass_id, all_waste)
     expect reply.status() == 201 and reply.text_at("status") == "open"
@@ -256,11 +254,10 @@ test "a carcass that's all waste is written off, approved by another manager, an
 
     id = reply.text_at("id")
     path = "/breakdowns/{id}"
-    expect ids_in(shop.bo.get("/breakdowns?status=open")) == [id]
+    expect rows(shop.bo.get("/breakdowns?status=open"), "breakdowns", "id") == [id]
     expect sign_off(shop.mia, id).status() == 403 and strike_out(shop.mia, path).status() == 403
-    expect strike_out(shop.mia, "/carcasses/{carcass_id}").text_at("error") == "already_cut"
-    second = cut_up(shop.bo, carcass_id, at_limit)
-    expect second.status() == 409 and second.text_at("error") == "already_cut"
+    expect_refused(strike_out(shop.mia, "/carcasses/{carcass_id}"), 409, "already_cut")
+    expect_refused(cut_up(shop.bo, carcass_id, at_limit), 409, "already_cut")
     expect sign_off(shop.max, id).text_at("status") == "closed"
 
     voided = strike_out(shop.max, path)
@@ -296,18 +293,20 @@ test "breakdowns are listed by status and by carcass, newest first" {
     closed = cut_up(shop.bo, carcass_id, at_limit).text_at("id")
     waiting = cut_up(shop.bea, shop.buy(), over_limit).text_at("id")
 
-    expect ids_in(shop.bo.get("/breakdowns")) == [waiting, closed, struck]
-    expect ids_in(shop.bo.get("/breakdowns?status=open")) == [waiting]
-    expect ids_in(shop.bo.get("/breakdowns?status=void")) == [struck]
-    expect ids_in(shop.bo.get("/carcasses/{carcass_id}/breakdowns")) == [closed, struck]
+    expect rows(shop.bo.get("/breakdowns"), "breakdowns", "id") == [waiting, closed, struck]
+    expect rows(shop.bo.get("/breakdowns?status=open"), "breakdowns", "id") == [waiting]
+    expect rows(shop.bo.get("/breakdowns?status=void"), "breakdowns", "id") == [struck]
+    expect rows(shop.bo.get("/carcasses/{carcass_id}/breakdowns"), "breakdowns", "id")
+      == [closed, struck]
     expect shop.bo.get("/breakdowns?status=lost").status() == 400
     expect shop.bo.get("/carcasses/missing/breakdowns").status() == 404
 
     expect sign_off(shop.mia, waiting).status() == 200
-    expect ids_in(shop.bo.get("/breakdowns?status=open")).is_empty()
+    expect rows(shop.bo.get("/breakdowns?status=open"), "breakdowns", "id").is_empty()
     first = shop.bo.get("/breakdowns?status=closed&limit=1")
-    expect ids_in(first) == [waiting]
-    expect ids_in(shop.bo.get("/breakdowns?status=closed&from={first.text_at("next")}")) == [closed]
+    expect rows(first, "breakdowns", "id") == [waiting]
+    second = shop.bo.get("/breakdowns?status=closed&from={first.text_at("next")}")
+    expect rows(second, "breakdowns", "id") == [closed]
   })
 }
 
@@ -315,7 +314,7 @@ test "a breakdown with a piece too many is refused" {
   with_shop(shop => {
     pieces = List.filled(1_001, `{"product":"ribeye","kg":0.05}`).join(",")
     reply = cut_up(shop.bo, shop.buy(), "\{\"pieces\":[{pieces}],\"waste_kg\":49.95}")
-    expect reply.status() == 400 and reply.text_at("field") == "pieces"
+    expect_bad_field(reply, "pieces")
   })
 }
 

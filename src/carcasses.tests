@@ -1,6 +1,7 @@
 import json
 import tasks
-import server/scenarios { TestClient, anonymous, wait }
+import server/scenarios { anonymous, wait }
+import ./reply_helpers { expect_bad_field, expect_refused, pages }
 import ./scene_helpers { amend, at_limit, cut_up, strike_out, try_buy, with_shop }
 
 with scenarios
@@ -40,8 +41,7 @@ test "a list with a bad filter or an unknown name is refused" {
     ]
 
     for query in mistakes {
-      reply = shop.bo.get("/carcasses?{query}")
-      expect reply.status() == 400 and reply.text_at("field") == query.cut('=').0
+      expect_bad_field(shop.bo.get("/carcasses?{query}"), query.cut('=').0)
     }
 
     expect shop.bo.get("/carcasses?supplier=hill&from=").status() == 200
@@ -61,8 +61,7 @@ test "a carcass with a bad field is refused" {
     ]
 
     for (field, bad) in mistakes {
-      reply = try_buy(shop.mia, "\"{field}\":{bad}")
-      expect reply.status() == 400 and reply.text_at("field") == field
+      expect_bad_field(try_buy(shop.mia, "\"{field}\":{bad}"), field)
     }
   })
 }
@@ -98,8 +97,7 @@ test "a bad supplier, species or purchase date is refused, and nothing is saved"
     ]
 
     for (field, bad) in mistakes {
-      reply = try_buy(shop.mia, "\"{field}\":\"{bad}\"")
-      expect reply.status() == 400 and reply.text_at("field") == field
+      expect_bad_field(try_buy(shop.mia, "\"{field}\":\"{bad}\""), field)
     }
 
     expect shop.bo.get("/carcasses").int_at("carcasses.size") == 0
@@ -119,19 +117,6 @@ test "a purchase date may be from 2000 through tomorrow, which begins at midnigh
   })
 }
 
-// Returns the labels on each page of a list.
-fn pages(reader: TestClient, query: Str) -> List<Text> {
-  var found = List<Text>(), cursor: Text? = ""
-  while cursor is some(from) {
-    page = reader.get("/carcasses?{query}&from={from}")
-    labels = List.filled_by(page.int_at("carcasses.size"), i => page.text_at("carcasses.{i}.label"))
-    found.push(labels.join(""))
-    cursor = json.decode<Text?>(page.json_at("next"))
-  }
-
-  found
-}
-
 test "the carcasses that have no supplier, or no species, are listed by themselves" {
   with_shop(shop => {
     ids = [
@@ -143,15 +128,15 @@ test "the carcasses that have no supplier, or no species, are listed by themselv
 
     expect strike_out(shop.mia, "/carcasses/{ids[3]}").status() == 200
 
-    expect pages(shop.bo, "without=supplier") == ["JHF"]
-    expect pages(shop.bo, "without=supplier&limit=1") == ["J", "H", "F"]
-    expect pages(shop.bo, "without=supplier&status=uncut") == ["HF"]
-    expect pages(shop.bo, "without=supplier&species=beef") == ["F"]
-    expect pages(shop.bo, "without=supplier&supplier=null") == [""]
-    expect pages(shop.bo, "without=species") == ["JHG"]
+    expect pages(shop.bo, "/carcasses", "without=supplier", "label") == ["J H F"]
+    expect pages(shop.bo, "/carcasses", "without=supplier&limit=1", "label") == ["J", "H", "F"]
+    expect pages(shop.bo, "/carcasses", "without=supplier&status=uncut", "label") == ["H F"]
+    expect pages(shop.bo, "/carcasses", "without=supplier&species=beef", "label") == ["F"]
+    expect pages(shop.bo, "/carcasses", "without=supplier&supplier=null", "label") == [""]
+    expect pages(shop.bo, "/carcasses", "without=species", "label") == ["J H G"]
 
     expect amend(shop.mia, ids[0], `"supplier":"hill"`).status() == 200
-    expect pages(shop.bo, "without=supplier") == ["JH"]
+    expect pages(shop.bo, "/carcasses", "without=supplier", "label") == ["J H"]
   })
 }
 
@@ -161,14 +146,14 @@ test "a carcass is voided once its breakdown is, and then can't be cut" {
     path = "/carcasses/{id}"
     breakdown_id = cut_up(shop.bo, id, at_limit).text_at("id")
     expect shop.bo.get(path).text_at("breakdown_id") == breakdown_id
-    expect strike_out(shop.mia, path).text_at("error") == "already_cut"
+    expect_refused(strike_out(shop.mia, path), 409, "already_cut")
 
     expect strike_out(shop.mia, "/breakdowns/{breakdown_id}").status() == 200
     expect shop.bo.get(path).json_at("breakdown_id") == "null"
     expect strike_out(shop.bo, path).status() == 403
     expect strike_out(shop.mia, path).text_at("voided.reason") == "The scale was off"
-    expect strike_out(shop.max, path).text_at("error") == "void"
-    expect cut_up(shop.bo, id, at_limit).text_at("error") == "void"
+    expect_refused(strike_out(shop.max, path), 409, "void")
+    expect_refused(cut_up(shop.bo, id, at_limit), 409, "void")
   })
 }
 
@@ -200,13 +185,12 @@ test "the refusal of a purchase date gives its range, at entry and in a correcti
 
 test "a label or a reason that's a character too long is refused" {
   with_shop(shop => {
-    long_label = try_buy(shop.mia, "\"label\":\"{"a".repeat(201)}\"")
-    expect long_label.status() == 400 and long_label.text_at("field") == "label"
+    expect_bad_field(try_buy(shop.mia, "\"label\":\"{"a".repeat(201)}\""), "label")
 
     (path, why) =
       ("/carcasses/{shop.buy()}", json.object().put("reason", "a".repeat(1_001)).finish())
     for reply in [shop.mia.patch(path, why), shop.mia.post("{path}/void", why)] {
-      expect reply.status() == 400 and reply.text_at("field") == "reason"
+      expect_bad_field(reply, "reason")
     }
   })
 }

@@ -1,15 +1,11 @@
 import tasks
 import server/scenarios { Reply, TestClient, anonymous, kill, start, wait }
+import ./reply_helpers { expect_bad_field, expect_refused, figures }
 import ./scene_helpers {
   all_waste, amend, at_limit, cut_up, over_limit, ribeye_and_trim, set_price, strike_out, with_shop,
 }
 
 with scenarios
-
-// Returns the JSON of the fields in `names`, with spaces between them as there.
-fn shown(reply: Reply, prefix: Str, names: Str) -> Text {
-  names.words().map(name => reply.json_at("{prefix}{name}")).join(" ")
-}
 
 const carcass_a =
   `"supplier":"hil","species":"beef","bought_on":"2026-04-01","max_waste_percent":40`
@@ -27,9 +23,9 @@ test "a correction shows what it replaced, and reaches lists and reports but not
 
     wait(2h)
     fixed = shop.mia.patch("/carcasses/{id}", invoice_for_a)
-    expect fixed.status() == 200 and shown(fixed, "", "supplier bought_on") == `"hill" "2026-03-31"`
+    expect fixed.status() == 200 and figures(fixed, "", "supplier bought_on") == "hill 2026-03-31"
     kept = "id label species kg cost max_waste_percent entered status breakdown_id voided"
-    expect shown(fixed, "", kept) == shown(before, "", kept)
+    expect figures(fixed, "", kept) == figures(before, "", kept)
     expect fixed.int_at("corrections.size") == 1
     expect fixed.text_at("corrections.0.by") == shop.id_of("mia")
     expect fixed.text_at("corrections.0.at").starts_with("2027-03-01T11:0")
@@ -37,11 +33,11 @@ test "a correction shows what it replaced, and reaches lists and reports but not
     expect fixed.json_at("corrections.0.was") == `{"supplier":"hil","bought_on":"2026-04-01"}`
     expect shop.bo.get("/carcasses/{id}").body == fixed.body
     expect shop.bo.get("/breakdowns/{cut.text_at("id")}").body == cut.body
-    expect shown(cut, "pieces.0.", "price_per_kg cost") == "30.00 468.75"
+    expect figures(cut, "pieces.0.", "price_per_kg cost") == "30.00 468.75"
 
     march = shop.mia.get("/report?first=2026-03-01&last=2026-03-31&by=supplier")
     expect march.int_at("groups.size") == 1 and march.text_at("groups.0.key") == "hill"
-    expect shown(march, "groups.0.closed.", "carcasses kg cost sale_value")
+    expect figures(march, "groups.0.closed.", "carcasses kg cost sale_value")
       == "1 100.000 500.00 1600.00"
     april = shop.mia.get("/report?first=2026-04-01&last=2026-04-30")
     expect april.int_at("total.bought.carcasses") == 0
@@ -59,15 +55,15 @@ test "a later breakdown uses the corrected weight and cost" {
     expect fixed.text_at("corrections.0.by") == shop.id_of("olga")
     expect fixed.json_at("corrections.0.was")
       == `{"supplier":null,"bought_on":"2027-03-01","kg":125.400,"cost":1118.10}`
-    expect shown(shop.mia.get("/report?supplier=dale"), "total.uncut.", "carcasses kg cost")
+    expect figures(shop.mia.get("/report?supplier=dale"), "total.uncut.", "carcasses kg cost")
       == "1 152.400 1181.10"
 
     as_typed = cut_up(shop.bo, id, `{"pieces":[{"product":"ribeye","kg":85.4}],"waste_kg":40}`)
-    expect as_typed.status() == 422 and as_typed.text_at("error") == "weights_differ"
+    expect_refused(as_typed, 422, "weights_differ")
     pieces = `[{"product":"ribeye","kg":80},{"product":"beef-trim","kg":32.4}]`
     cut = cut_up(shop.bo, id, "\{\"pieces\":{pieces},\"waste_kg\":40}")
-    expect shown(cut, "", "status max_waste_kg pieces.0.cost pieces.1.cost")
-      == `"closed" 60.960 1124.19 56.91`
+    expect figures(cut, "", "status max_waste_kg pieces.0.cost pieces.1.cost")
+      == "closed 60.960 1124.19 56.91"
   })
 }
 
@@ -81,7 +77,8 @@ test "each correction that changes a value is added to the earlier ones, and out
     body =
       `{"label":"Beef side, left","species":null,"supplier":"hill","reason":"not sure it was beef"}`
     fixed = shop.mia.patch(path, body)
-    expect shown(fixed, "", "label supplier species") == `"Beef side, left" "hill" null`
+    expect fixed.text_at("label") == "Beef side, left"
+    expect figures(fixed, "", "supplier species") == "hill null"
     expect fixed.int_at("corrections.size") == 2 and fixed.json_at("corrections.0") == first
     expect fixed.json_at("corrections.1.was") == `{"label":"Beef side","species":"beef"}`
     for no_change in [body, `{"reason":"checked again"}`] {
@@ -124,8 +121,7 @@ test "a correction that's refused saves nothing" {
     expect amend(shop.mia, "missing", `"label":"Ox"`).status() == 404
 
     for body in [`{"label":"Ox"}`, `{}`, `{"reason":" "}`, `{"reason":null}`] {
-      reply = shop.mia.patch(path, body)
-      expect reply.status() == 400 and reply.text_at("field") == "reason"
+      expect_bad_field(shop.mia.patch(path, body), "reason")
     }
 
     mistakes = [
@@ -147,12 +143,10 @@ test "a correction that's refused saves nothing" {
     ]
 
     for (field, bad) in mistakes {
-      reply = amend(shop.mia, id, "\"{field}\":{bad}")
-      expect reply.status() == 400 and reply.text_at("field") == field
+      expect_bad_field(amend(shop.mia, id, "\"{field}\":{bad}"), field)
     }
 
-    half_good = amend(shop.mia, id, `"label":"Ox","supplier":"Hill Farm"`)
-    expect half_good.status() == 400 and half_good.text_at("field") == "supplier"
+    expect_bad_field(amend(shop.mia, id, `"label":"Ox","supplier":"Hill Farm"`), "supplier")
     expect shop.bo.get(path).body == before
   })
 }
@@ -177,8 +171,7 @@ test "a void carcass keeps its corrections, and takes no more" {
     expect voided.json_at("corrections") == fixed.json_at("corrections")
 
     for fields in [`"label":"Lamb"`, `"label":"Ox"`, `"kg":90`] {
-      reply = amend(shop.mia, id, fields)
-      expect reply.status() == 409 and reply.text_at("error") == "void"
+      expect_refused(amend(shop.mia, id, fields), 409, "void")
     }
 
     expect amend(shop.mia, id, `"bought_on":"1999-12-31"`).status() == 400
@@ -194,14 +187,13 @@ test "a cut carcass's weight and cost are corrected only once its breakdown is v
       paths: List<Text> = ["/carcasses/{id}", "/report"]
       before = paths.map(path => shop.mia.get(path).body)
       for fields in [`"kg":100.001`, `"cost":499.99`, `"label":"Ox","cost":0`] {
-        reply = amend(shop.mia, id, fields)
-        expect reply.status() == 409 and reply.text_at("error") == "already_cut"
+        expect_refused(amend(shop.mia, id, fields), 409, "already_cut")
       }
 
       expect paths.map(path => shop.mia.get(path).body) == before
       voided = strike_out(shop.mia, breakdown)
       corrector = if weights == at_limit { shop.mia } else { shop.olga }
-      expect shown(amend(corrector, id, `"kg":90,"cost":0`), "", "kg cost") == "90.000 0.00"
+      expect figures(amend(corrector, id, `"kg":90,"cost":0`), "", "kg cost") == "90.000 0.00"
       expect shop.bo.get(breakdown).body == voided.body
     }
   })

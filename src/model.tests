@@ -3,6 +3,7 @@
 import json
 import server/scenarios { Reply, TestClient, kill, start }
 import ./amounts { Kg }
+import ./reply_helpers { expect_refused, rows }
 import ./scene_helpers {
   all_waste, amend, at_limit, cut_up, over_limit, set_limit, set_price, sign_off, strike_out,
   try_buy, with_shop,
@@ -167,7 +168,7 @@ fn Book.act(edit self, who: Person, client: TestClient, action: Action) {
       fits_breakdown = invoice == carcass.invoice or @standing(carcass.id) is none
       is_possible = not carcass.is_void and fits_breakdown
       if is_manager and is_possible and invoice != carcass.invoice and @must_ask(who, carcass.id) {
-        expect reply.status() == 403 and reply.text_at("error") == "owner_only"
+        expect_refused(reply, 403, "owner_only")
       } else if is_done(reply, is_manager, is_possible) {
         was = carcass.fields().filter(field => not fixed.fields().has(field))
         if not was.is_empty() { fixed.corrections.push((who, "\{{was.join(",")}}")) }
@@ -213,7 +214,7 @@ fn Book.act(edit self, who: Person, client: TestClient, action: Action) {
       reply = strike_out(client, "/carcasses/{carcass.id}")
       is_uncut = not carcass.is_void and @standing(carcass.id) is none
       if is_manager and is_uncut and @must_ask(who, carcass.id) {
-        expect reply.status() == 403 and reply.text_at("error") == "owner_only"
+        expect_refused(reply, 403, "owner_only")
       } else if is_done(reply, is_manager, is_uncut) {
         @carcasses[back].is_void = true
       }
@@ -381,13 +382,13 @@ fn Book.expect_reported_to(self, manager: TestClient, query: Query) {
   matching = @carcasses.filter(it => query.matches(it.purchase))
   for status in ["uncut", "open", "closed", "void"] {
     listed = manager.get("/carcasses?{query.text}&status={status}")
-    expect List.filled_by(listed.int_at("carcasses.size"), i => listed.text_at("carcasses.{i}.id"))
+    expect rows(listed, "carcasses", "id")
       == matching.filter(it => @status_of(it) == status).map(it => it.id)
   }
 
   for field in ["supplier", "species"] {
     listed = manager.get("/carcasses?{query.text}&without={field}")
-    expect List.filled_by(listed.int_at("carcasses.size"), i => listed.text_at("carcasses.{i}.id"))
+    expect rows(listed, "carcasses", "id")
       == matching.filter(it => @key_of(it, field) == "").map(it => it.id)
   }
 

@@ -1,4 +1,5 @@
 import server/scenarios { anonymous }
+import ./reply_helpers { expect_bad_field }
 import ./scene_helpers { hire, set_price, signed_in, with_server }
 
 with scenarios
@@ -18,9 +19,9 @@ test "a bad price is refused, and never rounded" {
       expect set_price(olga, "ribeye", "cut", per_kg).status() == 400
     }
 
-    expect set_price(olga, "bone", "waste", "1").text_at("field") == "kind"
+    expect_bad_field(set_price(olga, "bone", "waste", "1"), "kind")
     bad_code = set_price(olga, "Ribeye", "cut", "1")
-    expect bad_code.status() == 400 and bad_code.text_at("field") == "product"
+    expect_bad_field(bad_code, "product")
     expect bad_code.text_at("message")
       == "product: must be 1 to 64 lower-case letters, digits or hyphens"
   })

@@ -1,5 +1,6 @@
 // What lists and reports do with a slip in their query.
 import server/scenarios { anonymous }
+import ./reply_helpers { expect_bad_field, pages }
 import ./scene_helpers { at_limit, cut_up, ribeye_and_waste, set_price, strike_out, with_shop }
 
 with scenarios
@@ -17,8 +18,7 @@ test "a list refuses a name that it doesn't take, and an empty status" {
     ]
 
     for (path, field) in mistakes {
-      reply = shop.bo.get(path)
-      expect reply.status() == 400 and reply.text_at("field") == field
+      expect_bad_field(shop.bo.get(path), field)
       expect anonymous().get(path).status() == 401
     }
 
@@ -83,10 +83,7 @@ test "a query with two slips is refused for the one that's checked first" {
       ("/carcasses/missing/breakdowns?x=1", "x"),
     ]
 
-    for (path, field) in mistakes {
-      reply = shop.bo.get(path)
-      expect reply.status() == 400 and reply.text_at("field") == field
-    }
+    for (path, field) in mistakes { expect_bad_field(shop.bo.get(path), field) }
   })
 }
 
@@ -116,22 +113,18 @@ test "a page has 50 entries unless it's given a limit, which is from 1 to 200" {
       expect strike_out(shop.mia, "/breakdowns/{id}").status() == 200
     }
 
-    lists: List<(Text, Text)> = [
-      ("/carcasses?", "carcasses"),
-      ("/prices?", "prices"),
-      ("/breakdowns?", "breakdowns"),
-      ("/breakdowns?status=void&", "breakdowns"),
-      ("/carcasses/{ids[0]}/breakdowns?", "breakdowns"),
+    lists: List<(Text, Text, Text)> = [
+      ("/carcasses", "", "id"),
+      ("/prices", "", "product"),
+      ("/breakdowns", "", "id"),
+      ("/breakdowns", "status=void", "id"),
+      ("/carcasses/{ids[0]}/breakdowns", "", "id"),
     ]
 
-    for (path, list) in lists {
-      first = shop.bo.get(path)
-      second = shop.bo.get("{path}from={first.text_at("next")}")
-      expect first.int_at("{list}.size") == 50 and second.int_at("{list}.size") == 1
-      expect second.json_at("next") == "null"
+    for (path, query, key) in lists {
+      expect pages(shop.bo, path, query, key).map(page => page.words().count()) == [50, 1]
       for limit in [0, 201] {
-        reply = shop.bo.get("{path}limit={limit}")
-        expect reply.status() == 400 and reply.text_at("field") == "limit"
+        expect_bad_field(shop.bo.get("{path}?{query}&limit={limit}"), "limit")
       }
     }
   })

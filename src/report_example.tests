@@ -1,6 +1,6 @@
 // The owner's worked example of a month's buying, whose figures were added up by hand.
-import json
-import server/scenarios { Reply, TestClient, kill, start }
+import server/scenarios { Reply, kill, start }
+import ./reply_helpers { figures, pages, rows }
 import ./scene_helpers {
   Shop, cut_up, ribeye_and_trim, set_limit, set_price, sign_off, strike_out, with_shop,
 }
@@ -38,16 +38,6 @@ fn with_march(scene: fn(Shop, Cut)) {
   })
 }
 
-// Returns the values of the fields in `names`, with spaces between them as there.
-fn figures(reply: Reply, prefix: Str, names: Str) -> Text {
-  names.words().map(name => reply.json_at("{prefix}{name}").replace("\"", "")).join(" ")
-}
-
-// The same, for each row of a list.
-fn rows(reply: Reply, list: Str, names: Str) -> List<Text> {
-  List.filled_by(reply.int_at("{list}.size"), i => figures(reply, "{list}.{i}.", names))
-}
-
 test "each breakdown shows its sale value and margin" {
   with_march((_, cut) => {
     expect figures(cut.a, "", "status sale_value margin") == "closed 1600.00 1100.00"
@@ -55,10 +45,6 @@ test "each breakdown shows its sale value and margin" {
     expect rows(cut.b, "pieces", "sale_value") == ["1300.16", "1300.16", "161.95"]
     expect figures(cut.c, "", "status sale_value margin") == "open 0.00 -160.00"
   })
-}
-
-fn labels(reader: TestClient, query: Str) -> Text {
-  rows(reader.get("/carcasses?{query}"), "carcasses", "label").join("")
 }
 
 test "a butcher lists the carcasses behind a figure" {
@@ -69,24 +55,19 @@ test "a butcher lists the carcasses behind a figure" {
       "A closed hill beef",
     ]
 
-    expect labels(shop.bo, "status=uncut") == "FD" and labels(shop.bo, "status=void") == "E"
-    expect labels(shop.bo, "supplier=dale&status=closed") == "B"
-    expect labels(shop.bo, "first=2026-03-02&last=2026-03-30") == "EDC"
-    expect labels(shop.bo, "first=2026-03-31&last=2026-03-31") == "B"
-    expect labels(shop.bo, "first=2026-03-31") == "FB" and labels(shop.bo, "last=2026-03-01") == "A"
+    expect pages(shop.bo, "/carcasses", "status=uncut", "label") == ["F D"]
+    expect pages(shop.bo, "/carcasses", "status=void", "label") == ["E"]
+    expect pages(shop.bo, "/carcasses", "supplier=dale&status=closed", "label") == ["B"]
+    expect pages(shop.bo, "/carcasses", "first=2026-03-02&last=2026-03-30", "label") == ["E D C"]
+    expect pages(shop.bo, "/carcasses", "first=2026-03-31&last=2026-03-31", "label") == ["B"]
+    expect pages(shop.bo, "/carcasses", "first=2026-03-31", "label") == ["F B"]
+    expect pages(shop.bo, "/carcasses", "last=2026-03-01", "label") == ["A"]
   })
 }
 
 test "a filtered list of carcasses has each one on one page" {
   with_march((shop, _) => {
-    var pages = List<Text>(), cursor: Text? = ""
-    while cursor is some(from) {
-      page = shop.bo.get("/carcasses?species=beef&limit=1&from={from}")
-      pages.push(rows(page, "carcasses", "label").join(""))
-      cursor = json.decode<Text?>(page.json_at("next"))
-    }
-
-    expect pages == ["F", "E", "B", "A"]
+    expect pages(shop.bo, "/carcasses", "species=beef&limit=1", "label") == ["F", "E", "B", "A"]
   })
 }
 

@@ -1,5 +1,6 @@
 import tasks
 import server/scenarios { anonymous, wait }
+import ./reply_helpers { expect_bad_field, rows }
 import ./scene_helpers { at_limit, cut_up, over_limit, sign_off, strike_out, try_buy, with_shop }
 
 with scenarios
@@ -21,8 +22,7 @@ test "a report with a bad value or an unknown name is refused" {
     ]
 
     for query in mistakes {
-      reply = shop.mia.get("/report?{query}")
-      expect reply.status() == 400 and reply.text_at("field") == query.cut('=').0
+      expect_bad_field(shop.mia.get("/report?{query}"), query.cut('=').0)
     }
 
     expect shop.mia.get("/report?species=beef&suplier=hill").status() == 400
@@ -82,7 +82,6 @@ test "groups are in the order of their keys' bytes" {
     }
 
     report = shop.mia.get("/report?by=supplier")
-    expect List.filled_by(report.int_at("groups.size"), i => report.text_at("groups.{i}.key"))
-      == ["a-10", "a-2", "b"]
+    expect rows(report, "groups", "key") == ["a-10", "a-2", "b"]
   })
 }

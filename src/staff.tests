@@ -1,4 +1,5 @@
 import server/scenarios { anonymous, kill, start }
+import ./reply_helpers { expect_bad_field, expect_refused }
 import ./scene_helpers { hire, set_price, signed_in, try_hire, try_log_in, with_server, with_shop }
 
 with scenarios
@@ -133,8 +134,7 @@ test "a token ends with a new password, a reset or a logout" {
 test "a manager's request is read before it's refused, and a butcher's isn't" {
   with_shop(shop => {
     weak = `{"name":"sam","role":"butcher","password":"x"}`
-    empty = shop.mia.post("/staff", `{}`)
-    expect empty.status() == 400 and empty.text_at("field") == "name"
+    expect_bad_field(shop.mia.post("/staff", `{}`), "name")
     whole = shop.mia.post("/staff", weak)
     expect whole.status() == 403 and whole.text_at("message") == "only the owner can manage staff"
 
@@ -150,8 +150,7 @@ test "a repeat of adding someone says that it's already done, and adds nobody" {
     olga = signed_in("olga")
     retrying = olga.with_header("idempotency-key", "add-bea")
     expect try_hire(retrying, "bea", "butcher").status() == 201
-    again = try_hire(retrying, "bea", "butcher")
-    expect again.status() == 409 and again.text_at("error") == "already_done"
+    expect_refused(try_hire(retrying, "bea", "butcher"), 409, "already_done")
 
     staff = olga.get("/staff")
     expect staff.int_at("staff.size") == 2 and staff.text_at("staff.1.name") == "bea"

@@ -1,6 +1,7 @@
 import json
 import tasks
 import server/scenarios { anonymous, kill, start, wait }
+import ./reply_helpers { expect_refused }
 import ./scene_helpers {
   any_waste, cut_up, ribeye_and_waste, set_limit, sign_off, signed_in, strike_out, with_shop,
 }
@@ -131,7 +132,7 @@ test "a breakdown that races a change of limit is held to one of the two, for go
 test "a manager is refused before the body is read" {
   with_shop(shop => {
     reply = shop.mia.put("/waste-limit", `{}`)
-    expect reply.status() == 403 and reply.text_at("error") == "forbidden"
+    expect_refused(reply, 403, "forbidden")
     expect reply.text_at("message") == "this isn't allowed"
   })
 }
