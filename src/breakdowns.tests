@@ -298,7 +298,6 @@ test "breakdowns are listed by status and by carcass, newest first" {
     expect rows(shop.bo.get("/breakdowns?status=void"), "breakdowns", "id") == [struck]
     expect rows(shop.bo.get("/carcasses/{carcass_id}/breakdowns"), "breakdowns", "id")
       == [closed, struck]
-    expect shop.bo.get("/breakdowns?status=lost").status() == 400
     expect shop.bo.get("/carcasses/missing/breakdowns").status() == 404
 
     expect sign_off(shop.mia, waiting).status() == 200

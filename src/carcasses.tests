@@ -32,22 +32,6 @@ test "carcasses are listed in pages, newest first" {
   })
 }
 
-test "a list with a bad filter or an unknown name is refused" {
-  with_shop(shop => {
-    mistakes = [
-      "status=cut", "status=", "supplier=Hill", "supplier=", "species=a&species=b", "last=2026-3-1",
-      "first=2026-02-29", "first=2026-04-01&last=2026-03-31", "suplier=hill", "without=",
-      "without=label", "without=supplier&without=species", "without=supplier&without=supplier",
-    ]
-
-    for query in mistakes {
-      expect_bad_field(shop.bo.get("/carcasses?{query}"), query.cut('=').0)
-    }
-
-    expect shop.bo.get("/carcasses?supplier=hill&from=").status() == 200
-  })
-}
-
 test "a carcass with a bad field is refused" {
   with_shop(shop => {
     mistakes = [

@@ -1,17 +1,18 @@
-// What lists and reports do with a slip in their query.
+// What lists and reports do with their query, and with a slip in it.
 import server/scenarios { anonymous }
 import ./reply_helpers { expect_bad_field, pages }
 import ./scene_helpers { at_limit, cut_up, ribeye_and_waste, set_price, strike_out, with_shop }
 
 with scenarios
 
-test "a list refuses a name that it doesn't take, and an empty status" {
+test "a list refuses a name that it doesn't take, and a bad or empty status" {
   with_shop(shop => {
     mistakes: List<(Text, Text)> = [
       ("/carcasses?suplier=hill", "suplier"),
       ("/carcasses?from=2026-03-01&to=2026-03-31", "to"),
       ("/breakdowns?supplier=dale", "supplier"),
       ("/breakdowns?status=", "status"),
+      ("/breakdowns?status=lost", "status"),
       ("/carcasses/{shop.buy()}/breakdowns?status=open", "status"),
       ("/prices?kind=trim", "kind"),
       ("/staff?role=butcher", "role"),
@@ -28,18 +29,49 @@ test "a list refuses a name that it doesn't take, and an empty status" {
   })
 }
 
-test "a cursor that's empty or isn't the list's own gives the first page" {
+test "a list of carcasses with a bad filter or an unknown name is refused" {
   with_shop(shop => {
-    ids = [shop.buy(), shop.buy()]
-    for id in ids { expect cut_up(shop.bo, id, at_limit).status() == 201 }
-    paths: List<Text> = ["/carcasses", "/breakdowns", "/prices", "/carcasses/{ids[0]}/breakdowns"]
-    cursors = paths[..3].map(path => shop.bo.get("{path}?limit=1").text_at("next"))
-    for i, path in paths {
-      first_page = shop.bo.get(path).body
-      for from in cursors + ["", "null", "2026-03-01"] {
-        expect (shop.bo.get("{path}?from={from}").body == first_page) == (cursors.get(i) != from)
-      }
+    mistakes = [
+      "status=cut", "status=", "supplier=Hill", "supplier=", "species=a&species=b", "last=2026-3-1",
+      "first=2026-02-29", "first=2026-04-01&last=2026-03-31", "suplier=hill", "without=",
+      "without=label", "without=supplier&without=species", "without=supplier&without=supplier",
+    ]
+
+    for query in mistakes {
+      expect_bad_field(shop.bo.get("/carcasses?{query}"), query.cut('=').0)
     }
+
+    expect shop.bo.get("/carcasses?supplier=hill&from=").status() == 200
+  })
+}
+
+test "a report with a bad value or an unknown name is refused" {
+  with_shop(shop => {
+    mistakes = [
+      "first=2026-3-1", "last=2026-02-29", "first=2026-04-01&last=2026-03-31", "supplier=Hill",
+      "supplier=", "species=a&species=b", "suplier=hill", "status=closed", "limit", "by=product",
+      "by=", "without=supplier",
+    ]
+
+    for query in mistakes {
+      expect_bad_field(shop.mia.get("/report?{query}"), query.cut('=').0)
+    }
+
+    expect shop.mia.get("/report?species=beef&suplier=hill").status() == 400
+    expect shop.mia.get("/report?first=1999-01-01&last=9999-12-31&%73pecies=beef&").status() == 200
+  })
+}
+
+test "a query with two slips is refused for the one that's checked first" {
+  with_shop(shop => {
+    mistakes = [
+      ("/carcasses?suplier=hill&limit=0", "limit"),
+      ("/carcasses?first=2026-04-01&last=2026-03-01&x=1", "x"),
+      ("/breakdowns?limit=0&status=cut", "status"),
+      ("/carcasses/missing/breakdowns?x=1", "x"),
+    ]
+
+    for (path, field) in mistakes { expect_bad_field(shop.bo.get(path), field) }
   })
 }
 
@@ -74,19 +106,6 @@ test "a list reads each name that it takes, and refuses any other" (drawn: List<
   })
 }
 
-test "a query with two slips is refused for the one that's checked first" {
-  with_shop(shop => {
-    mistakes = [
-      ("/carcasses?suplier=hill&limit=0", "limit"),
-      ("/carcasses?first=2026-04-01&last=2026-03-01&x=1", "x"),
-      ("/breakdowns?limit=0&status=cut", "status"),
-      ("/carcasses/missing/breakdowns?x=1", "x"),
-    ]
-
-    for (path, field) in mistakes { expect_bad_field(shop.bo.get(path), field) }
-  })
-}
-
 test "a route that shows one thing ignores its query" {
   with_shop(shop => {
     carcass_id = shop.buy()
@@ -95,6 +114,21 @@ test "a route that shows one thing ignores its query" {
     for path in paths {
       reply = shop.bo.get("{path}?x=1")
       expect reply.status() == 200 and reply.body == shop.bo.get(path).body
+    }
+  })
+}
+
+test "a cursor that's empty or isn't the list's own gives the first page" {
+  with_shop(shop => {
+    ids = [shop.buy(), shop.buy()]
+    for id in ids { expect cut_up(shop.bo, id, at_limit).status() == 201 }
+    paths: List<Text> = ["/carcasses", "/breakdowns", "/prices", "/carcasses/{ids[0]}/breakdowns"]
+    cursors = paths[..3].map(path => shop.bo.get("{path}?limit=1").text_at("next"))
+    for i, path in paths {
+      first_page = shop.bo.get(path).body
+      for from in cursors + ["", "null", "2026-03-01"] {
+        expect (shop.bo.get("{path}?from={from}").body == first_page) == (cursors.get(i) != from)
+      }
     }
   })
 }

@@ -1,6 +1,6 @@
 import tasks
 import server/scenarios { anonymous, wait }
-import ./reply_helpers { expect_bad_field, rows }
+import ./reply_helpers { rows }
 import ./scene_helpers { at_limit, cut_up, over_limit, sign_off, strike_out, try_buy, with_shop }
 
 with scenarios
@@ -10,23 +10,6 @@ test "only a manager reads a report" {
     expect [shop.olga, shop.mia, shop.bo, anonymous()].map(it => it.get("/report").status())
       == [200, 200, 403, 401]
     expect shop.bo.get("/report?suplier=hill").status() == 403
-  })
-}
-
-test "a report with a bad value or an unknown name is refused" {
-  with_shop(shop => {
-    mistakes = [
-      "first=2026-3-1", "last=2026-02-29", "first=2026-04-01&last=2026-03-31", "supplier=Hill",
-      "supplier=", "species=a&species=b", "suplier=hill", "status=closed", "limit", "by=product",
-      "by=", "without=supplier",
-    ]
-
-    for query in mistakes {
-      expect_bad_field(shop.mia.get("/report?{query}"), query.cut('=').0)
-    }
-
-    expect shop.mia.get("/report?species=beef&suplier=hill").status() == 400
-    expect shop.mia.get("/report?first=1999-01-01&last=9999-12-31&%73pecies=beef&").status() == 200
   })
 }
 
