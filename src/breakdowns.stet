@@ -1,5 +1,6 @@
 // The routes for breakdowns.
 import error
+import format { Flat }
 import json { Json }
 import server/http { Created, Reply, Request, Response, SignedIn, Staff }
 import server/saved_state { Tx }
@@ -12,9 +13,8 @@ import ./breakdown_view { BreakdownView }
 import ./carcass { Carcass }
 import ./carcasses
 import ./costing { Costing, Piece }
-import ./paging { PageSize, WantedPage }
 import ./product { Price, ProductCode }
-import ./query
+import ./query { WantedPage, names_in }
 import ./stamp { Voiding, VoidRequest }
 import ./state { database, State }
 
@@ -119,36 +119,33 @@ fn submit(caller: SignedIn<Text>, request: Request, id: Str, new: NewBreakdown) 
 data BreakdownList { breakdowns: List<BreakdownView>, next: Text? }
 BreakdownList is Json { writes_null = true }
 
-fn list_of(take page: store.Page<BreakdownView>) -> BreakdownList {
+// Returns a page of `rows`, newest first.
+fn page_of<O: store.Order<Text, Breakdown, store.InMemory>>(
+  take rows: store.Iter<Text, Breakdown, store.InMemory, O>,
+  wanted: WantedPage,
+) -> BreakdownList {
+  page =
+    rows.reversed().page(wanted.from, wanted.limit, (id, entry) => breakdown_view.of(id, entry))
   BreakdownList { breakdowns: page.items, next: page.next }
 }
 
-data Search { status: Status?, from: Text = "", limit: PageSize = paging.usual_size }
-Search is http.Query { null_is_none = false }
+data BreakdownQuery { status: Status?, page: Flat<WantedPage> }
+BreakdownQuery is http.Query { null_is_none = false }
 
-fn list(_: SignedIn<Text>, request: Request, wanted: Search) -> BreakdownList {
-  query.check_names(request, "this list", ["status", "limit", "from"])
-  database.read(request, state => {
-    list_of(match wanted.status {
-      some(status) => state.breakdowns
-        .all_with_key(it => it.status, status.name)
-        .reversed()
-        .page(wanted.from, wanted.limit, (id, entry) => breakdown_view.of(id, entry))
-      none => state.breakdowns.all()
-        .reversed()
-        .page(wanted.from, wanted.limit, (id, entry) => breakdown_view.of(id, entry))
-    })
+fn list(_: SignedIn<Text>, request: Request, wanted: BreakdownQuery) -> BreakdownList {
+  query.check_names(request, "this list", [names_in(wanted)])
+  database.read(request, state => match wanted.status {
+    some(status) =>
+      page_of(state.breakdowns.all_with_key(it => it.status, status.name), wanted.page.value)
+    none => page_of(state.breakdowns.all(), wanted.page.value)
   })
 }
 
 fn history(_: SignedIn<Text>, request: Request, id: Str, wanted: WantedPage) -> BreakdownList {
-  query.check_names(request, "this list", ["limit", "from"])
+  query.check_names(request, "this list", [names_in(wanted)])
   database.read(request, state => {
     if not state.carcasses.has(id) { fail error.not_found() }
-    newest_first = state.breakdowns.all_with_key(it => it.carcass, id).reversed()
-    list_of(
-      newest_first.page(wanted.from, wanted.limit, (key, entry) => breakdown_view.of(key, entry))
-    )
+    page_of(state.breakdowns.all_with_key(it => it.carcass, id), wanted)
   })
 }
 

@@ -9,10 +9,9 @@ import server/verbs { Verbs }
 import ./access { Role }
 import ./amounts { Cost, WasteLimit, Weight }
 import ./carcass { Carcass, Label, Species, Status, Supplier }
-import ./carcass_filter { Filter }
+import ./purchase_filter { PurchaseFilter }
 import ./correction { Correction, CorrectionView, Values }
-import ./paging { WantedPage }
-import ./query
+import ./query { WantedPage, names_in }
 import ./stamp { Reason, Stamp, Voiding, VoidingView, VoidRequest }
 import ./state { database, State }
 
@@ -110,27 +109,30 @@ fn OptionalField.is_set_in(self, carcass: Carcass) -> Bool {
   }
 }
 
-// The filters that the list takes, and a report doesn't.
-data ListFilter { status: Status?, without: OptionalField? }
-ListFilter is http.Query { null_is_none = false }
+// What a carcass still needs, such as cutting or a supplier. A report takes neither.
+data ProgressFilter { status: Status?, without: OptionalField? }
+ProgressFilter is http.Query { null_is_none = false }
 
 fn list(
   _: SignedIn<Text>,
   request: Request,
-  filter: Filter,
-  only: ListFilter,
+  purchases: PurchaseFilter,
+  progress: ProgressFilter,
   wanted: WantedPage,
 ) -> CarcassList {
-  names = ["first", "last", "supplier", "species", "status", "without", "limit", "from"]
-  query.check_names(request, "this list", names)
-  filter.check_dates()
+  query.check_names(request, "this list", [
+    names_in(purchases),
+    names_in(progress),
+    names_in(wanted),
+  ])
+  purchases.check_dates()
   database.read(request, state => {
     newest_first = state.carcasses.all().reversed()
     page = newest_first.page(wanted.from, wanted.limit, (id, carcass) => {
-      if not filter.matches(carcass) { return none }
-      if only.without is some(field) and field.is_set_in(carcass) { return none }
+      if not purchases.matches(carcass) { return none }
+      if progress.without is some(field) and field.is_set_in(carcass) { return none }
       shown = view(state, id, carcass)
-      if only.status is none or only.status == shown.status { shown } else { none }
+      if progress.status is none or progress.status == shown.status { shown } else { none }
     })
 
     CarcassList { carcasses: page.items, next: page.next }

@@ -5,9 +5,8 @@ import server/http { Request, Response, SignedIn, Staff }
 import server/verbs { Verbs }
 import ./access
 import ./amounts { PricePerKg }
-import ./paging { WantedPage }
 import ./product { Kind, Price, ProductCode }
-import ./query
+import ./query { WantedPage, names_in }
 import ./state { database }
 
 pub fn add_routes(edit router: http.Router<Text>) {
@@ -27,7 +26,7 @@ data PriceList { prices: List<PriceView>, next: Text? }
 PriceList is Json { writes_null = true }
 
 fn list(_: SignedIn<Text>, request: Request, wanted: WantedPage) -> PriceList {
-  query.check_names(request, "this list", ["limit", "from"])
+  query.check_names(request, "this list", [names_in(wanted)])
   database.read(request, state => {
     page = state.prices.all().page(wanted.from, wanted.limit, (code, price) => view(code, price))
     PriceList { prices: page.items, next: page.next }

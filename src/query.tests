@@ -67,11 +67,14 @@ test "a query with two slips is refused for the one that's checked first" {
     mistakes = [
       ("/carcasses?suplier=hill&limit=0", "limit"),
       ("/carcasses?first=2026-04-01&last=2026-03-01&x=1", "x"),
+      ("/carcasses?status=cut&first=soon", "first"),
       ("/breakdowns?limit=0&status=cut", "status"),
+      ("/breakdowns?status=cut&limit=%ff", "limit"),
+      ("/report?by=product&first=soon", "first"),
       ("/carcasses/missing/breakdowns?x=1", "x"),
     ]
 
-    for (path, field) in mistakes { expect_bad_field(shop.bo.get(path), field) }
+    for (path, field) in mistakes { expect_bad_field(shop.mia.get(path), field) }
   })
 }
 

@@ -3,7 +3,7 @@ import json { Json }
 import time
 import ./breakdown_view { BreakdownView }
 import ./carcass { Carcass }
-import ./carcass_filter { Filter }
+import ./purchase_filter { PurchaseFilter }
 import ./groups { Grouping, GroupRow, Groups }
 import ./product_totals { Amount, ProductRow, ProductTotals }
 import ./state { State }
@@ -26,7 +26,7 @@ fn standing_of(state: State, carcass_id: Str) -> BreakdownView? {
 }
 
 // This holds one breakdown at a time, so its memory doesn't grow with the number of pieces.
-pub fn of(state: State, filter: Filter, by: Grouping?) -> Report {
+pub fn of(state: State, filter: PurchaseFilter, by: Grouping?) -> Report {
   // Each carcass that's covered counts once, and no other counts at all.
   spec book = state.carcasses.entries()
   claim every figure: Figure {
@@ -101,7 +101,7 @@ pub fn of(state: State, filter: Filter, by: Grouping?) -> Report {
 
 // The rest is for claims.
 
-spec fn is_covered(filter: Filter, carcass: Carcass) -> Bool {
+spec fn is_covered(filter: PurchaseFilter, carcass: Carcass) -> Bool {
   date = carcass.bought_on else time.date(carcass.entered.at)
   carcass.voided is none
     and (filter.first else date) <= date <= (filter.last else date)
@@ -110,7 +110,12 @@ spec fn is_covered(filter: Filter, carcass: Carcass) -> Bool {
 }
 
 // What a row of `State.carcasses` should add to a figure of the total.
-spec fn in_total(state: State, filter: Filter, figure: Figure, row: (Text, Carcass)) -> Int {
+spec fn in_total(
+  state: State,
+  filter: PurchaseFilter,
+  figure: Figure,
+  row: (Text, Carcass),
+) -> Int {
   (id, carcass) = row
   if not is_covered(filter, carcass) { return 0 }
   totals.share(figure, carcass, standing_of(state, id))
@@ -119,7 +124,7 @@ spec fn in_total(state: State, filter: Filter, figure: Figure, row: (Text, Carca
 // The same, for the group that has this key.
 spec fn in_group(
   state: State,
-  filter: Filter,
+  filter: PurchaseFilter,
   by: Grouping?,
   key: Text?,
   figure: Figure,
@@ -134,7 +139,7 @@ spec fn in_group(
 // The same, for a product.
 spec fn in_product(
   state: State,
-  filter: Filter,
+  filter: PurchaseFilter,
   product: Text,
   amount: Amount,
   row: (Text, Carcass),
@@ -146,7 +151,7 @@ spec fn in_product(
 }
 
 // No change to a price or to the shop's waste limit alters a report.
-pub proof fn ignores_prices_and_limit(a: State, b: State, filter: Filter, by: Grouping?) {
+pub proof fn ignores_prices_and_limit(a: State, b: State, filter: PurchaseFilter, by: Grouping?) {
   require identical(a.carcasses, b.carcasses), identical(a.breakdowns, b.breakdowns)
   claim identical(of(a, filter, by), of(b, filter, by))
 }

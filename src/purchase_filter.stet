@@ -6,7 +6,7 @@ import server/http
 import ./carcass { Carcass, Species, Supplier }
 
 // `first` and `last` are purchase dates, and both are included.
-pub data Filter {
+pub data PurchaseFilter {
   first: Date? = none,
   last: Date? = none,
   supplier: Supplier? = none,
@@ -14,15 +14,15 @@ pub data Filter {
 }
 
 // An empty `supplier=` is refused, since the whole book could pass for one supplier's.
-pub Filter is http.Query { null_is_none = false }
+pub PurchaseFilter is http.Query { null_is_none = false }
 
-pub fn Filter.check_dates(self) {
+pub fn PurchaseFilter.check_dates(self) {
   if @first is some(first) and @last is some(last) and first > last {
     fail error.with_field(error.bad_request("can't be after last"), "first")
   }
 }
 
-pub fn Filter.matches(self, carcass: Carcass) -> Bool {
+pub fn PurchaseFilter.matches(self, carcass: Carcass) -> Bool {
   date = carcass.purchase_date()
   if @first is some(first) and date < first { return false }
   if @last is some(last) and date > last { return false }
