@@ -1,5 +1,6 @@
 // Who may do what. All staff may read the whole book.
 import error
+import server/http { Staff }
 import server/members
 import server/saved_state { Tx }
 import server/verbs
@@ -35,31 +36,39 @@ pub fn check_manager(tx: Tx) {
   if tx.role < Role.manager.rank { fail error.forbidden("only a manager can do this") }
 }
 
+// `code` is "" for the usual one.
+fn check_owner(rank: Int, refusal: Literal, code: Literal = "") {
+  claim succeeds == (rank >= Role.owner.rank)
+
+  if rank < Role.owner.rank { fail error.forbidden("{refusal}", code: "{code}") }
+}
+
+const staff_refusal: Literal = "only the owner can manage staff"
+
 // A manager who could add accounts could approve their own breakdown from a second one. The claims
 // in main.stet make each change to staff call this first.
-pub fn check_owner(tx: Tx) {
+pub fn check_may_manage_staff(tx: Tx) {
   claim succeeds == (tx.role >= Role.owner.rank)
 
-  check_owner_rank(tx.role)
+  check_owner(tx.role, staff_refusal)
 }
 
-// A route calls this before it hashes a password, so that only the owner can set off that work.
-pub fn check_owner_rank(rank: Int) {
-  if rank < Role.owner.rank { fail error.forbidden("only the owner can manage staff") }
-}
+// A route calls this before it hashes a password for staff, so that only an owner sets off that
+// work.
+pub fn check_may_hash_password(caller: Staff<Text>) { check_owner(caller.role, staff_refusal) }
 
 pub spec fn is_below_owner(rank: Int) -> Bool { rank < Role.owner.rank }
 
-// A caller that turns away all other staff before the body is read.
+// A caller that turns away all other staff before the body is read, with "this isn't allowed". Use
+// it for an owner's route. The routes in staff.stet take a `Staff` caller instead, because a
+// manager there is told of a bad body first, and then gets `staff_refusal`.
 pub type Owner = verbs.HasRole<Text, owner_rank>
 
-// A manager who could raise the shop's waste limit would need nobody's approval for a big loss.
+// A manager who could raise the shop's waste limit could keep any loss from being a big one.
 pub fn check_may_set_limit(tx: Tx) {
   claim succeeds == (tx.role >= Role.owner.rank)
 
-  if tx.role < Role.owner.rank {
-    fail error.forbidden("only the owner can set the waste limit")
-  }
+  check_owner(tx.role, "only the owner can set the waste limit")
 }
 
 pub fn check_may_approve(tx: Tx, entry: Breakdown) {
@@ -73,7 +82,7 @@ pub fn check_may_approve(tx: Tx, entry: Breakdown) {
 
 // If its author could void an open breakdown, they could send kinder weights in its place, and no
 // second person would ever look at the loss.
-pub fn check_may_void(tx: Tx, entry: Breakdown) {
+pub fn check_may_void_breakdown(tx: Tx, entry: Breakdown) {
   spec is_own_open = entry.status() is :open and tx.user_id == entry.submitted.by
   claim succeeds == (tx.role >= Role.manager.rank and not is_own_open)
 
@@ -83,13 +92,14 @@ pub fn check_may_void(tx: Tx, entry: Breakdown) {
   }
 }
 
-// This guards voiding a carcass, and changing its weight or cost. After a big loss, either could
-// take that loss out of the reports, and the book can't tell that from an honest typo.
-pub fn check_may_change_figures(tx: Tx, had_big_loss: Bool) {
+// After a big loss, voiding a carcass or changing its weight or cost could take that loss out of
+// the reports, and the book can't tell that from an honest typo.
+pub fn check_may_void_or_change_figures(tx: Tx, had_big_loss: Bool) {
   claim succeeds == (tx.role >= Role.owner.rank or not had_big_loss)
 
-  if had_big_loss and tx.role < Role.owner.rank {
-    fail error.forbidden(
+  if had_big_loss {
+    check_owner(
+      tx.role,
       "this carcass had a breakdown that needed approval, so ask the owner to void it or to change its weight or cost",
       code: "owner_only",
     )

@@ -170,7 +170,7 @@ fn approve(caller: Staff<Text>, request: Request, id: Str) -> Response {
 fn void(caller: Staff<Text>, request: Request, id: Str, why: VoidRequest) -> Response {
   database.write(request, caller, (state, tx) => {
     var entry = error.found(state.breakdowns.get(id))
-    access.check_may_void(tx, entry)
+    access.check_may_void_breakdown(tx, entry)
     if entry.voided is not none { fail error.conflict("this breakdown is void", code: "void") }
 
     entry.voided = Voiding { stamp: stamp.of(tx), reason: why.reason }

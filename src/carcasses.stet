@@ -211,7 +211,7 @@ fn corrected(state: State, tx: Tx, id: Str, wanted: WantedCorrection) -> Carcass
       )
     }
 
-    access.check_may_change_figures(tx, state.had_big_loss(id))
+    access.check_may_void_or_change_figures(tx, state.had_big_loss(id))
   }
 
   later.corrections.push(Correction { stamp: stamp.of(tx), reason: wanted.reason, was })
@@ -231,7 +231,7 @@ fn void(caller: Staff<Text>, request: Request, id: Str, why: VoidRequest) -> Res
   database.write(request, caller, (state, tx) => {
     access.check_manager(tx)
     var carcass = find_uncut(state, id)
-    access.check_may_change_figures(tx, state.had_big_loss(id))
+    access.check_may_void_or_change_figures(tx, state.had_big_loss(id))
     carcass.voided = Voiding { stamp: stamp.of(tx), reason: why.reason }
     state.carcasses.put(id, carcass)
     http.json_of(200, view(state, id, carcass))

@@ -73,7 +73,7 @@ claim before members.set_role(_, _, rank, _, _) inside saved_state.Database.writ
 
 claim never uses members.add_admin_from_env except [add_owner]
 
-spec fn is_by_owner() -> Bool { access.check_owner returned _ }
+spec fn is_by_owner() -> Bool { access.check_may_manage_staff returned _ }
 
 spec fn shows_one_thing(route: Str) -> Bool {
   route is "GET /carcasses/:id" | "GET /breakdowns/:id" | "GET /waste-limit" | "GET /healthz"

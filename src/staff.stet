@@ -1,5 +1,6 @@
 // The routes for signing in, and for the owner to manage staff. Accounts are disabled and never
-// removed, so that the book can always say who did what.
+// removed, so that the book can always say who did what. `access.Owner` says why the owner's
+// routes take a `Staff` caller here.
 import error
 import json { Json }
 import server/account { Password }
@@ -69,10 +70,10 @@ table Job | rank: Int {
 data NewStaff is Json { name: Text, password: Text, role: Job }
 
 fn add(caller: Staff<Text>, request: Request, new: NewStaff) -> Response {
-  access.check_owner_rank(caller.role)
+  access.check_may_hash_password(caller)
   hash = members.hash_password(new.password, database)
   database.write(request, caller, (_, tx) => {
-    access.check_owner(tx)
+    access.check_may_manage_staff(tx)
     id = members.add_account(edit tx, new.name, hash, database).id
     members.set_role(edit tx, id, new.role.rank, members.as_staff(caller), database)
     Created(view(error.found(tx.members.get(id)))).respond()
@@ -83,7 +84,7 @@ data StaffChange is Json { role: Job?, disabled: Bool? }
 
 fn change(caller: Staff<Text>, request: Request, id: Str, wanted: StaffChange) -> Response {
   database.write(request, caller, (_, tx) => {
-    access.check_owner(tx)
+    access.check_may_manage_staff(tx)
     permission = members.as_staff(caller)
     if wanted.role is some(role) {
       members.set_role(edit tx, id, role.rank, permission, database)
@@ -102,10 +103,10 @@ fn change(caller: Staff<Text>, request: Request, id: Str, wanted: StaffChange) -
 data NewPassword is Json { password: Text }
 
 fn reset_password(caller: Staff<Text>, request: Request, id: Str, new: NewPassword) -> Response {
-  access.check_owner_rank(caller.role)
+  access.check_may_hash_password(caller)
   hash = members.hash_password(new.password, database)
   database.write(request, caller, (_, tx) => {
-    access.check_owner(tx)
+    access.check_may_manage_staff(tx)
     members.set_password(edit tx, id, hash, members.as_staff(caller), database)
     http.empty(204)
   })
