@@ -1,4 +1,4 @@
-// Who may void a carcass, or change its weight or cost, after a breakdown that needed approval.
+// Who may void a carcass, or change its weight or cost, after a big loss.
 import tasks
 import server/scenarios { Reply, kill, start }
 import ./reply_helpers { expect_refused }
@@ -95,7 +95,7 @@ test "a carcass stays the owner's after a smaller loss, a higher limit and a res
   })
 }
 
-test "a manager corrects and voids a carcass that never needed approval, even under a lower limit" {
+test "a manager corrects and voids a carcass that never had a big loss, even under a lower limit" {
   with_carcass((shop, id) => {
     cut = cut_up(shop.bo, id, ribeye_and_waste("60", "40"))
     expect cut.text_at("status") == "closed"

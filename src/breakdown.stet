@@ -27,8 +27,9 @@ spec fn Breakdown.has_too_much_waste(self) -> Bool {
     > @max_waste_percent.units * @costing.carcass_kg.units
 }
 
-// Whether it started open, whatever has become of it since.
-pub fn Breakdown.needed_approval(self) -> Bool {
+// A big loss has too much waste, or no piece. It's open until it's approved or voided, and is still
+// a big loss after that.
+pub fn Breakdown.is_big_loss(self) -> Bool {
   claim result == (@has_too_much_waste() or @costing.pieces.size == 0)
 
   @costing.is_write_off()
@@ -42,5 +43,5 @@ pub fn Breakdown.status(self) -> Status {
   claim (result is :void) == (@voided is not none)
 
   if @voided is not none { return :void }
-  if @approved is none and @needed_approval() { :open } else { :closed }
+  if @approved is none and @is_big_loss() { :open } else { :closed }
 }

@@ -105,8 +105,7 @@ pub fn keep_big_losses(before: State, after: State, edit tx: Tx) {
   )
   proved require kept
 
-  // The harm: a loss that somebody had to look at leaves the reports, or shrinks in them, and no
-  // owner had a say.
+  // The harm: a big loss leaves the reports, or shrinks in them, and no owner had a say.
   if not tx.skips_proof {
     proved require is_owner or every id: Text {
       if before.breakdowns.row(id) is some(entry)

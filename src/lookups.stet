@@ -4,7 +4,7 @@ part of state
 pub data BreakdownIndexes {
   carcass: store.Index<Text>,
   standing: store.Index<Text>,  // by carcass too, but without those that are void
-  big_loss: store.Index<Text>,  // by carcass too, but only those that started open
+  big_loss: store.Index<Text>,  // by carcass too, but only the big losses
   status: store.Index<Text>,
 }
 
@@ -18,13 +18,13 @@ pub BreakdownIndexes is store.Indexes<Text, Breakdown> {
 
     claim every key: Text {
       @big_loss.has(key)
-        == ((old @big_loss).has(key) or key == entry.carcass_id and entry.needed_approval())
+        == ((old @big_loss).has(key) or key == entry.carcass_id and entry.is_big_loss())
     }
 
     @carcass.add(entry.carcass_id)
     @status.add(entry.status().name)
     if entry.voided is none { @standing.add_unique(entry.carcass_id) }
-    if entry.needed_approval() { @big_loss.add(entry.carcass_id) }
+    if entry.is_big_loss() { @big_loss.add(entry.carcass_id) }
   }
 }
 
@@ -54,12 +54,10 @@ pub spec fn State.is_uncut(self, carcass_id: Str) -> Bool {
   }
 }
 
-// Whether the carcass has ever had a breakdown that started open, even one that's now void.
+// Whether the carcass has ever had a big loss, even one that's now void.
 pub fn State.had_big_loss(self, carcass_id: Str) -> Bool {
   claim result == any id: Text {
-    @breakdowns.row(id) is some(entry)
-      and entry.carcass_id == carcass_id
-      and entry.needed_approval()
+    @breakdowns.row(id) is some(entry) and entry.carcass_id == carcass_id and entry.is_big_loss()
   }
 
   @breakdowns.count_by(it => it.big_loss, carcass_id) > 0

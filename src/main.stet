@@ -19,7 +19,7 @@
 // - A correction is lost, or hides who made it or what it replaced. `State.rules` refuses that.
 // - A correction leaves a carcass at odds with its breakdown. `State.rules` refuses a new weight or
 //   cost for one that's cut.
-// - One manager hides a loss that needed approval, by voiding its carcass or changing its weight or
+// - One manager hides a big loss, by voiding its carcass or changing its weight or
 //   cost. `State.rules` leaves those to an owner.
 // - A carcass is bought before 2000, or after tomorrow. `State.rules` refuses that.
 // - A report doesn't add up, or counts a carcass twice, a void one, or a breakdown that isn't

@@ -106,11 +106,11 @@ data Entry {
 }
 
 // The waste that its carcass accepts is 30%.
-fn Entry.started_open(self) -> Bool { @waste is not :accepted or @shop_percent < 30 }
+fn Entry.is_big_loss(self) -> Bool { @waste is not :accepted or @shop_percent < 30 }
 
 fn Entry.status(self) -> Str {
   if @voider is not none { return "void" }
-  if @started_open() and @approver is none { "open" } else { "closed" }
+  if @is_big_loss() and @approver is none { "open" } else { "closed" }
 }
 
 // Carcasses and entries are newest first. `ids` and `is_manager` are by Person.
@@ -129,7 +129,7 @@ fn Book.standing(self, carcass_id: Str) -> Text? {
 
 // Whether this person has to ask the owner to void the carcass, or to change its weight or cost.
 fn Book.must_ask(self, who: Person, carcass_id: Str) -> Bool {
-  who is not :olga and @entries.any(it => it.carcass_id == carcass_id and it.started_open())
+  who is not :olga and @entries.any(it => it.carcass_id == carcass_id and it.is_big_loss())
 }
 
 // Expects the status that the model predicts, and returns whether the request was carried out.
