@@ -70,6 +70,16 @@ fn view(state: State, id: Str, carcass: Carcass) -> CarcassView {
   }
 }
 
+// `latest` is how the refusal names the last day that's allowed.
+fn check_date(carcass: Carcass, latest: Literal) {
+  if not carcass.has_possible_date() {
+    fail error.with_field(
+      error.bad_request("must be from 2000-01-01 through {latest}"),
+      "bought_on",
+    )
+  }
+}
+
 data NewCarcass is Json {
   label: Label,
   kg: Weight,
@@ -86,10 +96,7 @@ fn enter(caller: Staff<Text>, request: Request, new: NewCarcass) -> Response {
     NewCarcass { label, kg, cost, max_waste_percent, supplier, species, bought_on } = new
     entered = stamp.of(tx)
     carcass = Carcass { label, kg, cost, max_waste_percent, entered, supplier, species, bought_on }
-    if not carcass.has_possible_date() {
-      out_of_range = error.bad_request("must be from 2000-01-01 through tomorrow in UTC")
-      fail error.with_field(out_of_range, "bought_on")
-    }
+    check_date(carcass, "tomorrow in UTC")
 
     id = tx.new_id()
     state.carcasses.insert(id, carcass)
@@ -193,11 +200,7 @@ fn corrected(state: State, tx: Tx, id: Str, wanted: WantedCorrection) -> Carcass
 
   earlier = error.found(state.carcasses.get(id))
   var later = wanted.values.value.applied_to(earlier)
-  if not later.has_possible_date() {
-    out_of_range = error.bad_request("must be from 2000-01-01 through the day after entry, in UTC")
-    fail error.with_field(out_of_range, "bought_on")
-  }
-
+  check_date(later, "the day after entry, in UTC")
   check_not_void(earlier)
   was = correction.replaced(earlier, later)
   if was.is_empty() { return earlier }

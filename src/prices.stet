@@ -33,13 +33,16 @@ fn list(_: SignedIn<Text>, request: Request, wanted: WantedPage) -> PriceList {
   })
 }
 
-fn set(caller: Staff<Text>, request: Request, product: Str, new: NewPrice) -> Response {
-  code = error.check_field(
-    "product",
-    ProductCode.of(product),
-    "must be 1 to 64 lower-case letters, digits or hyphens",
-  )
+// A `ProductCode` parameter would answer a bad code with 404. Reading it as a body's field is read
+// gives 400, with the type's own message.
+fn read_code(product: Str) -> ProductCode {
+  json.decode<ProductCode>(json.quote(product)) catch refusal {
+    fail error.with_field(error.bad_request(refusal.reason_as_sentence()), "product")
+  }
+}
 
+fn set(caller: Staff<Text>, request: Request, product: Str, new: NewPrice) -> Response {
+  code = read_code(product)
   database.write(request, caller, (state, tx) => {
     access.check_manager(tx)
     price = Price { kind: new.kind, per_kg: new.price_per_kg }
