@@ -1,38 +1,18 @@
 // A butcher shop's book of how each carcass became cuts, and what each cut cost.
 //
-// What must never happen, and what stops it:
-// - Weights or cents don't add up. `Costing`'s claims rule that out, and `State.rules` ties each
-//   Costing to its carcass and to the price list.
-// - A cent goes to the wrong piece. `State.rules` has each route prove `Costing.is_fair`.
-// - A butcher is shown a wrong yield, cost or name. The claims of `breakdown_view.of` rule that
-//   out.
-// - Too much waste, or a write-off, is closed without a second person. `Breakdown.status` is worked
-//   out from the figures and the approval, and `State.rules` says who may give one, or void an open
-//   breakdown.
-// - A cost is written off though a piece could carry it. `Costing`'s claims rule that out.
-// - A manager chooses their own waste limit. `State.rules` holds each breakdown to the shop's too.
-// - A carcass's cost is counted twice. `State.rules` refuses that.
-// - Someone who isn't a manager changes a price or a carcass. `State.rules` refuses that.
-// - Someone who isn't an owner changes the shop's waste limit. `State.rules` refuses that.
-// - An entry is erased, or edited with no correction to show for it, as by a later price.
-//   `State.rules` refuses that.
-// - A correction is lost, or hides who made it or what it replaced. `State.rules` refuses that.
-// - A correction leaves a carcass at odds with its breakdown. `State.rules` refuses a new weight or
-//   cost for one that's cut.
-// - One manager hides a big loss, by voiding its carcass or changing its weight or
-//   cost. `State.rules` leaves those to an owner.
-// - A carcass is bought before 2000, or after tomorrow. `State.rules` refuses that.
-// - A report doesn't add up, or counts a carcass twice, a void one, or a breakdown that isn't
-//   closed. The claims of `report.of` rule that out.
-// - A later price or limit alters a report. `report.ignores_prices_and_limit` rules that out.
-// - A slip in a query passes the whole book off as a part of it. A claim below has each list and
-//   report call `query.check_names`, and query.tests sees that it reads every name that it allows.
-// - A butcher reads a report. A claim below says that its route takes a `Staff` caller.
-// - A manager approves their own work from a second account. The claims below leave accounts to the
-//   owner.
-// - A thief keeps a stolen owner's account. `access.next_owner_rank` puts a new owner above them.
-// - A stranger reads the book. A claim below says that every route but /login and /healthz takes a
-//   signed-in caller, and main.tests tries each one.
+// What enforces each rule in NOTES.md, by its number there:
+//  1. Weights: `Costing`'s claims, `breakdown_rules.keep_submissions`, `carcass_rules.keep_figures`
+//  2. Costs: the same
+//  3. Approval: `Breakdown.status`, and both functions in breakdown_rules.stet
+//  4. After a big loss: `carcass_rules.keep_big_losses`
+//  5. Later prices and limits: `breakdown_rules.keep_history`, `report.ignores_prices_and_limit`
+//  6. Counting once: `breakdown_rules.keep_submissions`, and the claims of `report.of`
+//  7. Nothing is erased: `carcass_rules.keep_history`, `breakdown_rules.keep_history`
+//  8. Roles: the claims on routes below, shop_rules.stet, `carcass_rules.keep_history`
+//  9. Accounts: the claims on `members` below, `access.next_owner_rank`
+// 10. What's shown: the claims of `breakdown_view.of` and `carcasses.view`
+// 11. Reports: the claims of `report.of`
+// 12. Queries: the claim in `add_routes`, `query.check_names`
 
 import cores
 import settings
