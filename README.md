@@ -267,6 +267,6 @@ rules on staff, have no such second check.
   applies at once, and that only a later owner can shut out an owner
 - simultaneous requests, retries and surviving crashes
 
-src/model.tests compares the server with a plain model, and test/run.py sends it the largest
-breakdowns and corrections, and opens books that were saved before the shop had a limit and before
+src/model.tests compares the server with a plain model, and the scripts in test/ send it the largest
+breakdowns and corrections, and open books that were saved before the shop had a limit and before
 `owner_only`. test/large_report.py reports on 50,000 carcasses.

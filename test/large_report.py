@@ -3,35 +3,19 @@
 
 Each has one gram to sell, so the ratios are as large as they can be.
 """
-import http.client
-import json
-import os
 import subprocess
 from concurrent.futures import ProcessPoolExecutor, ThreadPoolExecutor
 from decimal import Decimal
 from multiprocessing import get_context
 
+from harness import OWNER, Client, log_in, running
+
 COUNT, WORKERS = 50_000, 16
-OWNER = {"OWNER_NAME": "olga", "OWNER_PASSWORD": "olga password"}
-
-
-class Client:
-    def __init__(self, token=None):
-        self.connection = http.client.HTTPConnection("127.0.0.1", os.environ["PORT"], timeout=60)
-        self.headers = {"content-type": "application/json"}
-        if token:
-            self.headers["authorization"] = f"Bearer {token}"
-
-    def call(self, method, path, body=None):
-        self.connection.request(method, path, body and json.dumps(body).encode(), self.headers)
-        response = self.connection.getresponse()
-        text = response.read()
-        assert response.status < 300, (path, response.status, text)
-        return json.loads(text, parse_float=Decimal)
+TIMEOUT = 60
 
 
 def book(token, numbers):
-    client = Client(token)
+    client = Client(token, TIMEOUT)
     for number in numbers:
         carcass = {"label": "Ox", "kg": 10_000, "cost": 1_000_000_000, "max_waste_percent": 100}
         entered = client.call("POST", "/carcasses", carcass | {"supplier": f"{number:064}"})
@@ -40,19 +24,17 @@ def book(token, numbers):
         client.call("POST", f"/carcasses/{entered['id']}/breakdowns", weights)
 
 
-server = subprocess.Popen([os.environ["PROGRAM"]], env=os.environ | OWNER, stdout=subprocess.PIPE,
-                          stderr=subprocess.DEVNULL)
-try:
-    assert server.stdout.readline(), "the server didn't start"
-    token = Client().call("POST", "/login", {"name": "olga", "password": "olga password"})["token"]
+with running(OWNER, log=subprocess.DEVNULL):
+    token = log_in("olga").token
     for product, per_kg in [("a-cent", 10), ("worthless", 0.01)]:
-        Client(token).call("PUT", f"/prices/{product}", {"kind": "cut", "price_per_kg": per_kg})
+        Client(token, TIMEOUT).call("PUT", f"/prices/{product}", {"kind": "cut", "price_per_kg": per_kg})
 
     with ProcessPoolExecutor(WORKERS, get_context("fork")) as pool:
         list(pool.map(book, [token] * WORKERS, [range(i, COUNT, WORKERS) for i in range(WORKERS)]))
 
     with ThreadPoolExecutor(3) as pool:
-        report, *others = pool.map(lambda _: Client(token).call("GET", "/report?by=supplier"), range(3))
+        readers = [Client(token, TIMEOUT) for _ in range(3)]
+        report, *others = pool.map(lambda reader: reader.call("GET", "/report?by=supplier"), readers)
     assert others == [report, report]
 
     cost = COUNT * 1_000_000_000
@@ -67,6 +49,5 @@ try:
 
     # A list has to look at every carcass to find that there are no more.
     for query in ["status=open", "without=supplier"]:
-        assert Client(token).call("GET", f"/carcasses?{query}") == {"carcasses": [], "next": None}
-finally:
-    server.kill()
+        listed = Client(token, TIMEOUT).call("GET", f"/carcasses?{query}")
+        assert listed == {"carcasses": [], "next": None}
