@@ -15,9 +15,9 @@ None.
    changes its weight or cost. No later limit, approval, voiding or correction lifts that.
 5. **Later prices and limits.** No change to a price or a waste limit alters a breakdown that's in
    the book, or a report.
-6. **Counting once.** A carcass has at most one breakdown that isn't void, and counts exactly once in
-   a report that covers it. A void carcass counts nowhere, and no void or open breakdown adds to a
-   yield, a margin or a product.
+6. **Counting once.** A carcass has at most one breakdown that isn't void, and counts exactly once
+   in a report that covers it. A void carcass counts nowhere, and no void or open breakdown adds to
+   a yield, a margin or a product.
 7. **Nothing is erased.** A mistake is voided, or in a carcass corrected, with who did it, when and
    why. Every correction stays for good, with what it replaced.
 8. **Roles.** Only staff see the book. Only managers enter or correct carcasses, set prices and read
@@ -35,25 +35,25 @@ None.
 
 ## Other rules
 - One server keeps one shop's book, in one currency.
-- Trim is salable: it has a price, counts toward the yield and carries its share of the cost.
 - A carcass may be entered with a higher waste limit than the shop's, and shows its own.
 - Waste exactly at the limit is accepted. The exact weights decide, and not the rounded percentage.
 - The most waste that's accepted is shown rounded down to a gram.
-- Yield, sale value and cost per kg are shown rounded half up. The waste shown is 100% less the yield.
-- A write-off is a big loss even if the carcass cost nothing.
-- An open breakdown keeps the prices from when it was submitted. Its author can't withdraw it, even a
-  shop's only manager.
-- A breakdown that replaces a void one is held to the shop's limit at its own submission, and needs
-  its own approval if it's a big loss.
-- An approval or a void mark stands after its manager is demoted or disabled. Staff are never removed.
+- Yield, sale value and cost per kg are shown rounded half up. The waste shown is 100% less the
+  yield.
+- An open breakdown keeps the prices from when it was submitted. Its author can't withdraw it, even
+  a shop's only manager.
+- An approval doesn't carry over from a void breakdown to the one that replaces it.
+- An approval or a void mark stands after its manager is demoted or disabled. Staff are never
+  removed.
 - Every piece needs a listed price of at least 0.01 per kg. What's given away is entered as waste.
 - A product's code is 1 to 64 lower-case letters, digits or hyphens. There's no list of suppliers or
   species, and carcass labels may repeat.
 - At entry, sending null for a supplier, a species or a purchase date is the same as leaving it out.
-- A correction is compared with what the carcass shows. So sending the weight or cost that it already
-  has is no change, even if it's cut, and nor is sending the UTC date of entry if it has no purchase
-  date.
-- A correction of a void carcass gets 409 even if it changes nothing, but a bad value gets 400 first.
+- A correction is compared with what the carcass shows. So sending the weight or cost that it
+  already has is no change, even if it's cut, and nor is sending the UTC date of entry if it has no
+  purchase date.
+- A correction of a void carcass gets 409 even if it changes nothing, but a bad value gets 400
+  first.
 - Rule 4 covers the big losses in a book from an older build, but what was done to their carcasses
   then stands.
 - In a query, `first` and `last` may be any dates. A malformed value is reported ahead of an unknown
